@@ -1,0 +1,16 @@
+# Notes
+
+## Open questions
+- **What if the king steps into a rook's or a bishop's path after it has announced its move?** Jumping him isn't legal, and stopping short to take him isn't what it announced. So the move is called off, and only landing squares are deadly.
+- **What if an order sends the king onto an enemy?** Every letter has to be carried out, so he captures it, even if it's defended.
+- **What if an order points off the board?** It's mailed all the same, since an express letter may yet change where it starts from. If it still points off the board when it arrives, it's used up and the king stays put.
+- **Which danger was an order "meant to avoid"?** The player never says, so it's inferred when the order is mailed. It's the first announced move that would have caught the king, or else the first one aimed at his square or his route. If there's neither, the replay says that there was no threat.
+
+## Rules that must always hold
+1. Every letter that I mail is carried out exactly once, on its arrival tick, unless the king has fallen by then.
+2. Letters that arrive on the same tick are carried out in the order that I mailed them.
+3. The route that I'm shown includes every letter in transit, and is where the king really goes if I mail nothing more.
+4. An enemy makes only the move that it announced, on the tick that it announced, and only if that's a legal chess move.
+5. My king only ever falls to a move that I was warned of in time to answer by express.
+6. An express letter costs me exactly one stamp, and I can't send one without.
+7. The replay is the game that I played, and shows every order beside its danger.
