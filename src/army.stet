@@ -1,0 +1,136 @@
+// The enemy pieces, and the rules that bind them: announce a legal move, and then make only that.
+// Which move to announce is up to the caller.
+import ./board { Piece, Square }
+import ./post { Tick }
+
+// A move that has been announced for the tick `due`.
+pub data Move { piece: Piece, from: Square, to: Square, due: Tick }
+
+pub data Enemy { piece: Piece, square: Square, announced: Move? = none }
+
+// The enemies are listed by when they joined, which is also the order that they move in.
+pub type Army { pub readonly enemies: List<Enemy> = [] }
+  claim stand_apart(@enemies)
+  claim every enemy in @enemies { has_fair_announcement(enemy) }
+
+spec fn stand_apart(enemies: [Enemy]) -> Bool {
+  every j in 0..enemies.size {
+    every i in 0..j { enemies[i].square != enemies[j].square }
+  }
+}
+
+spec fn has_fair_announcement(enemy: Enemy) -> Bool {
+  move = enemy.announced else return true
+  move.piece == enemy.piece and move.from == enemy.square and move.piece.reaches(move.from, move.to)
+}
+
+// The rules of chess: a piece moves in its own way, over nobody, and never onto its own side.
+pub spec fn is_legal(move: Move, enemies: [Enemy], king: Square) -> Bool {
+  move.piece.reaches(move.from, move.to)
+    and not king.is_between(move.from, move.to)
+    and every other in enemies {
+      other.square != move.to and not other.square.is_between(move.from, move.to)
+    }
+}
+
+pub fn Army.new() -> Army { Army {} }
+
+pub fn Army.occupies(self, square: Square) -> Bool { @enemies.any(enemy => enemy.square == square) }
+
+pub fn Army.is_aiming_at(self, square: Square) -> Bool {
+  @enemies.any(enemy => enemy.announced?.to == some(square))
+}
+
+// The announced moves, soonest first.
+pub fn Army.coming_moves(self) -> List<Move> {
+  @enemies.filter_map(enemy => enemy.announced).sorted_by(move => move.due)
+}
+
+pub fn Army.allows(self, move: Move, king: Square) -> Bool {
+  claim result == is_legal(move, @enemies, king)
+
+  move.piece.reaches(move.from, move.to)
+    and not @occupies(move.to)
+    and not king.is_between(move.from, move.to)
+    and not @enemies.any(other => other.square.is_between(move.from, move.to))
+}
+
+pub fn Army.enlist(edit self, piece: Piece, square: Square) {
+  require not @occupies(square)
+
+  claim @enemies == old @enemies + [Enemy { piece, square }]
+
+  @enemies.push(Enemy { piece, square })
+}
+
+// An announcement can't be taken back or changed.
+pub fn Army.announce(edit self, index: Size, move: Move, king: Square) {
+  require index < @enemies.size
+  require @enemies[index] == Enemy { piece: move.piece, square: move.from, announced: none }
+  require @allows(move, king)
+
+  @enemies[index].announced = move
+}
+
+// Removes the enemy on this square, and with it the move that it announced.
+pub fn Army.capture(edit self, square: Square) -> Enemy? {
+  claim not @occupies(square)
+  claim every enemy in @enemies { (old @enemies).has(enemy) }
+
+  index = try @enemies.find_where(enemy => enemy.square == square)
+  @enemies.remove(index)
+}
+
+// Plays the moves that are due, and returns those that were made.
+pub fn Army.march(edit self, now: Tick, king: Square) -> List<Move> {
+  claim @enemies.size == old @enemies.size
+  claim every index, enemy in @enemies { has_kept_its_word((old @enemies)[index], enemy, now) }
+  claim every move in result { move.due == now and is_announced(move, old @enemies) }
+
+  var made = List<Move>()
+  for index in 0..@enemies.size {
+    invariant @enemies.size == old @enemies.size
+    invariant every i in 0..index { has_kept_its_word((old @enemies)[i], @enemies[i], now) }
+    invariant every i in index..@enemies.size { @enemies[i] == (old @enemies)[i] }
+    invariant every move in made { move.due == now and is_announced(move, old @enemies) }
+
+    if @take_turn(index, now, king) is some(move) { made.push(move) }
+  }
+
+  made
+}
+
+pub spec fn is_announced(move: Move, enemies: [Enemy]) -> Bool {
+  any enemy in enemies { enemy.announced == some(move) }
+}
+
+// Until its move is due, an enemy doesn't change. Then it's where it said, or else where it was.
+pub spec fn has_kept_its_word(before: Enemy, after: Enemy, now: Tick) -> Bool {
+  if before.announced is some(move) and move.due == now {
+    after.piece == before.piece
+      and after.announced is none
+      and (after.square == move.to or after.square == before.square)
+  } else {
+    after == before
+  }
+}
+
+// Someone may have got in the way since the move was announced, and then it's called off.
+fn Army.take_turn(edit self, index: Size, now: Tick, king: Square) -> Move? {
+  require index < @enemies.size
+
+  claim if (old @enemies)[index].announced is some(move)
+      and move.due == now
+      and is_legal(move, old @enemies, king) {
+    result == some(move) and @enemies[index].square == move.to
+  } else {
+    result is none and @enemies[index].square == (old @enemies)[index].square
+  }
+
+  move = try @enemies[index].announced
+  if move.due != now { return none }
+
+  is_clear = @allows(move, king)
+  @enemies[index] = Enemy { piece: move.piece, square: if is_clear { move.to } else { move.from } }
+  if is_clear { move } else { none }
+}
