@@ -74,7 +74,7 @@ pub fn Post.advance(edit self) -> List<Letter> {
 }
 
 // How many of these letters will have arrived by this tick. They're the ones at the front.
-pub fn count_arriving_by(letters: [Letter], tick: Tick) -> Size {
+fn count_arriving_by(letters: [Letter], tick: Tick) -> Size {
   proved require is_in_delivery_order(letters)
 
   claim result <= letters.size

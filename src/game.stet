@@ -1,0 +1,94 @@
+// One game. Only two things change it: the adviser mails a letter, or the clock ticks.
+import ./army { Army, Enemy, Move, is_announced }
+import ./board { Direction, Square }
+import ./post { Letter, Post, Service, Tick }
+import ./route { Waypoint, destination, forecast, forecast_survives_delivery, is_route, plot, walk }
+
+const starting_square = Square { file: 4, rank: 3 }
+
+// What happened on one tick.
+pub data News {
+  delivered: List<Letter> = [],
+  captured: List<Enemy> = [],
+  moves_made: List<Move> = [],
+}
+
+pub type Game {
+  pub readonly king: Square = starting_square,
+  pub readonly post: Post = Post.new(),
+  pub readonly army: Army = Army.new(),
+  pub readonly news: News = News {},
+  pub readonly fatal_move: Move? = none,
+}
+
+pub fn Game.new() -> Game { Game {} }
+
+pub fn Game.now(self) -> Tick { @post.now }
+
+pub fn Game.is_over(self) -> Bool { @fatal_move is not none }
+
+// The preview. It's worked out afresh each time, so it can't be stale.
+pub fn Game.route(self) -> List<Waypoint> {
+  claim is_route(result, @king, @post.in_transit)
+
+  plot(@king, @post.in_transit)
+}
+
+// Where the route has the king when the enemies move on this tick.
+pub fn Game.king_at(self, tick: Tick) -> Square {
+  claim result == forecast(@king, @post.in_transit, tick)
+
+  destination(@king, @post.in_transit.filter(letter => letter.arrival <= tick))
+}
+
+pub fn Game.mail(edit self, direction: Direction, service: Service) -> Letter {
+  require not @is_over()
+
+  claim @post.in_transit.has(result)
+  claim result.direction == direction and result.arrival == @now() + service.delay
+  claim @king == old @king and @army == old @army and not @is_over()
+
+  @post.mail(direction, service)
+}
+
+// The letters come first, so one that arrives on the same tick as a blow is in time.
+pub fn Game.tick(edit self) {
+  require not @is_over()
+
+  // The king takes one step for each letter that's due, in order, and no other.
+  claim @now() == old @now() + 1
+  claim @news.delivered + @post.in_transit == old @post.in_transit
+  claim every letter in @news.delivered { letter.arrival == @now() }
+  claim @king == walk(old @king, @news.delivered)
+
+  // He's where the route said, and the rest of it stands, whatever the enemies did.
+  claim @king == forecast(old @king, old @post.in_transit, @now())
+  claim every later: Tick {
+    if later >= @now() {
+      forecast(@king, @post.in_transit, later) == forecast(old @king, old @post.in_transit, later)
+    }
+  } by {
+    forecast_survives_delivery(old @king, @news.delivered, @post.in_transit, later)
+  }
+
+  // He only falls to a move that was announced, for this square and this tick.
+  claim if @fatal_move is some(move) {
+    is_announced(move, old @army.enemies) and move.to == @king and move.due == @now()
+  }
+
+  letters = @post.advance()
+  @news = News { delivered: letters }
+  @carry_out(letters)
+  @news.moves_made = @army.march(@now(), @king)
+  @fatal_move = @news.moves_made.first_where(move => move.to == @king)
+}
+
+fn Game.carry_out(edit self, letters: [Letter]) {
+  claim @king == walk(old @king, letters)
+  claim every enemy in @army.enemies { (old @army.enemies).has(enemy) }
+
+  for letter in letters {
+    @king = @king.step(letter.direction)
+    if @army.capture(@king) is some(enemy) { @news.captured.push(enemy) }
+  }
+}
