@@ -1,15 +1,22 @@
 // One game. Only two things change it: the adviser mails a letter, or the clock ticks.
+import random
 import ./army { Army, Enemy, Move, is_announced }
-import ./board { Direction, Square }
+import ./board { Direction, Square, all_squares }
 import ./post { Letter, Post, Service, Tick }
 import ./route { Waypoint, destination, forecast, forecast_survives_delivery, is_route, plot, walk }
 
 const starting_square = Square { file: 4, rank: 3 }
+const starting_stamps = 2
+const ticks_between_stamps = 16
+const max_loose_stamps = 2
+
+pub data NoStamps {}
 
 // What happened on one tick.
 pub data News {
   delivered: List<Letter> = [],
   captured: List<Enemy> = [],
+  stamps_collected: Size = 0,
   moves_made: List<Move> = [],
 }
 
@@ -17,11 +24,19 @@ pub type Game {
   pub readonly king: Square = starting_square,
   pub readonly post: Post = Post.new(),
   pub readonly army: Army = Army.new(),
+  pub readonly stamps: Size = starting_stamps,
+  pub readonly loose_stamps: List<Square> = [],  // the ones that lie on the board
   pub readonly news: News = News {},
   pub readonly fatal_move: Move? = none,
+  rng: random.Rng,
 }
 
-pub fn Game.new() -> Game { Game {} }
+// The same seed and the same letters give the same game.
+pub fn Game.new(seed: Int) -> Game {
+  var game = Game { rng: random.new(seed) }
+  game.drop_stamp()
+  game
+}
 
 pub fn Game.now(self) -> Tick { @post.now }
 
@@ -44,10 +59,18 @@ pub fn Game.king_at(self, tick: Tick) -> Square {
 pub fn Game.mail(edit self, direction: Direction, service: Service) -> Letter {
   require not @is_over()
 
-  claim @post.in_transit.has(result)
-  claim result.direction == direction and result.arrival == @now() + service.delay
+  claim fails == (service is :express and old @stamps == 0)
+  claim if fails { identical(self, old self) }
+  claim if succeeds {
+    @post.in_transit.has(result)
+      and result.direction == direction
+      and result.arrival == @now() + service.delay
+      and @stamps == old @stamps - if service is :express { 1 } else { 0 }
+  }
+
   claim @king == old @king and @army == old @army and not @is_over()
 
+  if service is :express { @stamps = Size.of(@stamps - 1) else fail NoStamps {} }
   @post.mail(direction, service)
 }
 
@@ -81,6 +104,7 @@ pub fn Game.tick(edit self) {
   @carry_out(letters)
   @news.moves_made = @army.march(@now(), @king)
   @fatal_move = @news.moves_made.first_where(move => move.to == @king)
+  if not @is_over() { @drop_stamp() }
 }
 
 fn Game.carry_out(edit self, letters: [Letter]) {
@@ -90,5 +114,26 @@ fn Game.carry_out(edit self, letters: [Letter]) {
   for letter in letters {
     @king = @king.step(letter.direction)
     if @army.capture(@king) is some(enemy) { @news.captured.push(enemy) }
+    @collect_stamp()
   }
+}
+
+fn Game.collect_stamp(edit self) {
+  claim @stamps + @loose_stamps.size == old @stamps + old @loose_stamps.size
+
+  index = @loose_stamps.find(@king) else return
+  @loose_stamps.remove(index)
+  @stamps += 1
+  @news.stamps_collected += 1
+}
+
+// A stamp falls far enough away that fetching it takes some planning.
+fn Game.drop_stamp(edit self) {
+  if @now() % ticks_between_stamps != 0 or @loose_stamps.size >= max_loose_stamps { return }
+
+  free = all_squares.filter(square => {
+    square.steps_to(@king) >= 2 and not @army.occupies(square) and not @loose_stamps.has(square)
+  })
+
+  if @rng.choice(free) is some(square) { @loose_stamps.push(square) }
 }

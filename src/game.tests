@@ -1,8 +1,10 @@
 import ./notation { army_announcing, at, move_of }
 
+fn quiet_game() -> Game { Game { rng: random.new(0) } }
+
 // The king is on e4, where a rook is to land on the given tick.
 fn under_attack(due: Tick) -> Game {
-  Game { army: army_announcing([move_of(:rook, "a4-e4", due)], starting_square) }
+  Game { ..quiet_game(), army: army_announcing([move_of(:rook, "a4-e4", due)], starting_square) }
 }
 
 fn Game.wait(edit self, ticks: Int) {
@@ -12,7 +14,7 @@ fn Game.wait(edit self, ticks: Int) {
 fn Game.route_text(self) -> Text { @route().map(waypoint => "{waypoint.square}").join(" ") }
 
 test "the king doesn't move until the letter arrives" {
-  var game = Game {}
+  var game = quiet_game()
   _ = game.mail(:north, :ordinary)
   game.wait(3)
   expect game.king == at("e4") and game.route_text() == "e5"
@@ -21,7 +23,7 @@ test "the king doesn't move until the letter arrives" {
 }
 
 test "an express letter moves the whole route that follows it" {
-  var game = Game {}
+  var game = quiet_game()
   for _ in 0..2 { _ = game.mail(:north, :ordinary) }
   expect game.route_text() == "e5 e6"
   _ = game.mail(:west, :express)
@@ -29,7 +31,7 @@ test "an express letter moves the whole route that follows it" {
 }
 
 test "an order that points off the board is used up, unless an express letter makes room" {
-  var game = Game { king: at("h4") }
+  var game = Game { ..quiet_game(), king: at("h4") }
   _ = game.mail(:north_east, :ordinary)
   expect game.route_text() == "h4"
   _ = game.mail(:west, :express)
@@ -51,10 +53,34 @@ test "a letter that's a tick late doesn't save him" {
 }
 
 test "the king captures an enemy that he walks over, even as it's about to move" {
-  var game = Game { army: army_announcing([move_of(:rook, "e5-f5", 4)], starting_square) }
+  var game = Game {
+    ..quiet_game(),
+    army: army_announcing([move_of(:rook, "e5-f5", 4)], starting_square),
+  }
+
   _ = game.mail(:north, :ordinary)
   _ = game.mail(:east, :ordinary)
   game.wait(4)
   expect game.king == at("f5") and not game.is_over()
   expect game.news.captured.map(enemy => enemy.square) == [at("e5")]
+}
+
+test "express letters use up the stamps, and are then refused" {
+  var game = quiet_game()
+  for _ in 0..2 { _ = game.mail(:north, :express) }
+  expect game.mail(:north, :express) fails NoStamps {}
+  _ = game.mail(:west, :ordinary)
+  expect game.stamps == 0 and game.route_text() == "e5 e6 d6"
+}
+
+test "a stamp is collected once, even if he crosses it twice in a tick" {
+  var game = Game { ..quiet_game(), loose_stamps: [at("a1"), at("e5")] }
+  for direction in [Direction.north, :north, :south, :south] { _ = game.mail(direction, :ordinary) }
+  game.wait(4)
+  expect game.stamps == 3 and game.news.stamps_collected == 1 and game.loose_stamps == [at("a1")]
+}
+
+test "a game starts with one stamp on the board, out of the king's reach" (seed: Int) {
+  game = Game.new(seed)
+  expect game.loose_stamps is [stamp] and stamp.steps_to(game.king) >= 2
 }
