@@ -8,6 +8,10 @@ pub data Move { piece: Piece, from: Square, to: Square, due: Tick }
 
 pub data Enemy { piece: Piece, square: Square, announced: Move? = none }
 
+pub fn Enemy.move_to(self, to: Square, due: Tick) -> Move {
+  Move { piece: @piece, from: @square, to, due }
+}
+
 // The enemies are listed by when they joined, which is also the order that they move in.
 pub type Army { pub readonly enemies: List<Enemy> = [] }
   claim stand_apart(@enemies)

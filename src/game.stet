@@ -1,9 +1,10 @@
 // One game. Only two things change it: the adviser mails a letter, or the clock ticks.
 import random
-import ./army { Army, Enemy, Move, is_announced }
+import ./army { Army, Enemy, Move, has_kept_its_word, is_announced }
 import ./board { Direction, Square, all_squares }
 import ./post { Letter, Post, Service, Tick }
 import ./route { Waypoint, destination, forecast, forecast_survives_delivery, is_route, plot, walk }
+import ./tactics { Wave }
 
 const starting_square = Square { file: 4, rank: 3 }
 const starting_stamps = 2
@@ -18,6 +19,7 @@ pub data News {
   captured: List<Enemy> = [],
   stamps_collected: Size = 0,
   moves_made: List<Move> = [],
+  recruit: Enemy? = none,
 }
 
 pub type Game {
@@ -34,11 +36,13 @@ pub type Game {
 // The same seed and the same letters give the same game.
 pub fn Game.new(seed: Int) -> Game {
   var game = Game { rng: random.new(seed) }
-  game.drop_stamp()
+  game.set_the_stage()
   game
 }
 
 pub fn Game.now(self) -> Tick { @post.now }
+
+pub fn Game.wave(self) -> Wave { tactics.wave_at(@now()) }
 
 pub fn Game.is_over(self) -> Bool { @fatal_move is not none }
 
@@ -104,7 +108,7 @@ pub fn Game.tick(edit self) {
   @carry_out(letters)
   @news.moves_made = @army.march(@now(), @king)
   @fatal_move = @news.moves_made.first_where(move => move.to == @king)
-  if not @is_over() { @drop_stamp() }
+  if not @is_over() { @set_the_stage() }
 }
 
 fn Game.carry_out(edit self, letters: [Letter]) {
@@ -125,6 +129,32 @@ fn Game.collect_stamp(edit self) {
   @loose_stamps.remove(index)
   @stamps += 1
   @news.stamps_collected += 1
+}
+
+// A recruit joins last, so it has announced nothing until the next tick.
+fn Game.set_the_stage(edit self) {
+  @announce_moves()
+  @enlist_recruit()
+  @drop_stamp()
+}
+
+// The enemy reads the post, and aims at where the letters mailed so far will have put the king.
+fn Game.announce_moves(edit self) {
+  for index in 0..@army.enemies.size {
+    enemy = @army.enemies[index]
+    if enemy.announced is not none { continue }
+
+    due = @now() + tactics.notice(enemy.piece, @wave())
+    target = @king_at(due)
+    if tactics.choose_move(@army, enemy, due, @king, target, edit @rng) is some(move) {
+      @army.announce(index, move, @king)
+    }
+  }
+}
+
+fn Game.enlist_recruit(edit self) {
+  @news.recruit = tactics.choose_recruit(@army, @now(), @king, edit @rng)
+  if @news.recruit is some(recruit) { @army.enlist(recruit.piece, recruit.square) }
 }
 
 // A stamp falls far enough away that fetching it takes some planning.

@@ -1,0 +1,46 @@
+import ./notation { army_announcing, at, move_of }
+
+const king = at("e4")
+
+fn chosen_square(take army: Army, piece: Piece, from: Str, target: Str) -> Square? {
+  var rng = random.new(0)
+  army.enlist(piece, at(from))
+  choose_move(army, Enemy { piece, square: at(from) }, 9, king, at(target), edit rng)?.to
+}
+
+test "an enemy strikes where the king is expected" {
+  expect chosen_square(Army.new(), :rook, "a4", "e4") == at("e4")
+  expect chosen_square(Army.new(), :bishop, "h8", "e5") == at("e5")
+}
+
+test "an enemy that can't strike closes in" {
+  expect chosen_square(Army.new(), :rook, "a1", "e4") == at("e1")
+  expect chosen_square(Army.new(), :knight, "a1", "e4") == at("c2")
+}
+
+test "a second attacker covers a way out" {
+  army = army_announcing([move_of(:rook, "a4-e4", 9)], king)
+  expect chosen_square(army, :bishop, "h7", "e4") == at("f5")
+}
+
+test "a piece that's boxed in announces nothing" {
+  var army = Army.new()
+  army.enlist(:knight, at("b2"))
+  expect chosen_square(army, :bishop, "a1", "e4") is none
+}
+
+test "each wave gives less notice, down to three ticks" {
+  expect [0, 47, 48, 192, 1_000_000].map(now => notice(:knight, wave_at(now))) == [7, 7, 6, 3, 3]
+}
+
+test "the first wave is one piece of each kind, far from the king" (seed: Int, square: Square) {
+  var army = Army.new(), rng = random.new(seed)
+  for now in 0..48 {
+    if choose_recruit(army, now, square, edit rng) is some(recruit) {
+      expect recruit.square.is_on_edge() and recruit.square.steps_to(square) >= 3
+      army.enlist(recruit.piece, recruit.square)
+    }
+  }
+
+  expect army.enemies.map(enemy => enemy.piece) == [:rook, :bishop, :knight]
+}
