@@ -1,0 +1,78 @@
+// Plays whole games, and judges each tick by rules that are written without the game's own code.
+import random
+import ./adviser { advise }
+import ./army { Move }
+import ./board { Direction, Square }
+import ./game { Game }
+
+fn is_chess_move(move: Move, friends: [Square], king: Square) -> Bool {
+  (across, up) = (move.to.file - move.from.file, move.to.rank - move.from.rank)
+  if friends.has(move.to) { return false }
+  if move.piece is :knight { return (across * up).abs() == 2 }
+
+  for distance in 1..max(across.abs(), up.abs()) {
+    passed = Square {
+      file: move.from.file + distance * across.sign(),
+      rank: move.from.rank + distance * up.sign(),
+    }
+
+    if passed == king or friends.has(passed) { return false }
+  }
+
+  if move.piece is :rook { across * up == 0 } else { across.abs() == up.abs() }
+}
+
+fn refereed_tick(edit game: Game) {
+  before = copy game
+  game.tick()
+
+  path = before.route().filter(stop => stop.letter.arrival == game.now()).map(stop => stop.square)
+  expect game.king == (path.last() else before.king)
+  expect game.route() == before.route()[path.size..]
+  expect game.stamps == before.stamps + before.loose_stamps.count(stamp => path.has(stamp))
+
+  survivors = before.army.enemies.filter(enemy => not path.has(enemy.square))
+  var squares = survivors.map(enemy => enemy.square)
+  for index, enemy in survivors {
+    move = enemy.announced else continue
+    expect move.due >= game.now()
+    if move.due == game.now() and is_chess_move(move, squares, game.king) {
+      squares[index] = move.to
+    }
+  }
+
+  if game.news.recruit is some(recruit) { squares.push(recruit.square) }
+  expect game.army.enemies.map(enemy => enemy.square) == squares
+  expect game.is_over() == squares.has(game.king)
+  for move in game.army.coming_moves() {
+    expect before.army.coming_moves().has(move) or move.due >= game.now() + 3
+  }
+}
+
+test "a king who gets no letters is hunted down" {
+  var game = Game.new(each(0..20))
+  while not game.is_over() and game.now() < 120 { refereed_tick(edit game) }
+  expect game.is_over()
+}
+
+test "careful play outlasts four waves, but not twenty" {
+  var game = Game.new(each(0..8))
+  while not game.is_over() and game.wave() <= 20 {
+    if advise(game) is some((direction, service)) { _ = game.mail(direction, service) }
+    refereed_tick(edit game)
+  }
+
+  expect game.is_over() and game.wave() > 4
+}
+
+test "a flood of random letters breaks no rule" (seed: Int) {
+  var game = Game.new(seed), rng = random.stream(seed, 1)
+  while not game.is_over() {
+    for _ in 0..rng.below(4) {
+      is_express = game.stamps > 0 and rng.chance(0.1)
+      _ = game.mail(Direction.all[rng.below(8)], if is_express { :express } else { :ordinary })
+    }
+
+    refereed_tick(edit game)
+  }
+}
