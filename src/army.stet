@@ -60,7 +60,7 @@ pub fn Army.allows(self, move: Move, king: Square) -> Bool {
 }
 
 pub fn Army.enlist(edit self, piece: Piece, square: Square) {
-  require not @occupies(square)
+  proved require not @occupies(square)
 
   claim @enemies == old @enemies + [Enemy { piece, square }]
 
@@ -70,8 +70,8 @@ pub fn Army.enlist(edit self, piece: Piece, square: Square) {
 // An announcement can't be taken back or changed.
 pub fn Army.announce(edit self, index: Size, move: Move, king: Square) {
   require index < @enemies.size
-  require @enemies[index] == Enemy { piece: move.piece, square: move.from, announced: none }
-  require @allows(move, king)
+  proved require @enemies[index] == Enemy { piece: move.piece, square: move.from, announced: none }
+  proved require is_legal(move, @enemies, king)
 
   @enemies[index].announced = move
 }

@@ -1,6 +1,6 @@
 // One game. Only two things change it: the adviser mails a letter, or the clock ticks.
 import random
-import ./army { Army, Enemy, Move, has_kept_its_word, is_announced }
+import ./army { Army, Enemy, Move, is_announced }
 import ./board { Direction, Square, all_squares }
 import ./post { Letter, Post, Service, Tick }
 import ./route { Waypoint, destination, forecast, forecast_survives_delivery, is_route, plot, walk }
@@ -103,12 +103,35 @@ pub fn Game.tick(edit self) {
     is_announced(move, old @army.enemies) and move.to == @king and move.due == @now()
   }
 
+  // A new announcement leaves at least three ticks, where an express letter takes one.
+  claim every enemy in @army.enemies {
+    (old @army.enemies).has(enemy) or gives_notice(enemy, @now())
+  }
+
+  // Apart from a recruit, nobody turns up on a square without having announced it for this tick.
+  claim every enemy in @army.enemies {
+    @news.recruit == some(enemy) or is_accounted_for(enemy, old @army.enemies, @now())
+  }
+
   letters = @post.advance()
   @news = News { delivered: letters }
   @carry_out(letters)
   @news.moves_made = @army.march(@now(), @king)
   @fatal_move = @news.moves_made.first_where(move => move.to == @king)
   if not @is_over() { @set_the_stage() }
+}
+
+spec fn gives_notice(enemy: Enemy, now: Tick) -> Bool {
+  move = enemy.announced else return true
+  move.due >= now + 3
+}
+
+spec fn is_accounted_for(enemy: Enemy, earlier: [Enemy], now: Tick) -> Bool {
+  any before in earlier {
+    before.piece == enemy.piece
+      and (before.square == enemy.square
+        or before.announced == some(before.move_to(enemy.square, now)))
+  }
 }
 
 fn Game.carry_out(edit self, letters: [Letter]) {
@@ -140,7 +163,11 @@ fn Game.set_the_stage(edit self) {
 
 // The enemy reads the post, and aims at where the letters mailed so far will have put the king.
 fn Game.announce_moves(edit self) {
+  claim has_only_announced(old @army.enemies, @army.enemies, @now())
+
   for index in 0..@army.enemies.size {
+    invariant has_only_announced(old @army.enemies, @army.enemies, @now())
+
     enemy = @army.enemies[index]
     if enemy.announced is not none { continue }
 
@@ -149,6 +176,14 @@ fn Game.announce_moves(edit self) {
     if tactics.choose_move(@army, enemy, due, @king, target, edit @rng) is some(move) {
       @army.announce(index, move, @king)
     }
+  }
+}
+
+// Nobody has moved, and no standing announcement has been changed.
+spec fn has_only_announced(before: [Enemy], after: [Enemy], now: Tick) -> Bool {
+  after.size == before.size and every index, enemy in after {
+    before[index] == enemy
+      or (before[index] == Enemy { ..enemy, announced: none } and gives_notice(enemy, now))
   }
 }
 

@@ -1,6 +1,6 @@
 // The enemy's general, who decides when pieces join and where they go. The army enforces the rules.
 import random { Rng }
-import ./army { Army, Enemy, Move }
+import ./army { Army, Enemy, Move, is_legal }
 import ./board { Piece, Square, all_squares }
 import ./post { Tick }
 
@@ -54,7 +54,9 @@ pub fn choose_move(
   target: Square,
   edit rng: Rng,
 ) -> Move? {
-  claim if result is some(move) { move.due == due }
+  claim if result is some(move) {
+    move == enemy.move_to(move.to, due) and is_legal(move, army.enemies, king)
+  }
 
   var squares = all_squares.filter(to => {
     army.allows(enemy.move_to(to, due), king)
