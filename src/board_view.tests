@@ -1,0 +1,56 @@
+import ./adviser { advise }
+import ./notation { at }
+
+fn drawing(game: Game, scale: Scale) -> List<List<Char>> {
+  var frame = Frame.new((scale.board_columns(), scale.board_rows()))
+  draw(edit frame, game, scale, none)
+  frame.text().lines().map(line => line.pad_end(scale.board_columns()).char_list())
+}
+
+// What's written on a square, without the blanks.
+fn marks(lines: [List<Char>], square: Square, scale: Scale = :small) -> Text {
+  var text = ""
+  for line in lines[(7 - square.rank) * scale.rows..][..scale.rows] {
+    for char in line[2 + square.file * scale.columns..][..scale.columns] {
+      if char is not ' ' | '·' { text.push_char(char) }
+    }
+  }
+
+  text
+}
+
+test "the route shows each step, how soon it comes, and where it ends" {
+  var game = Game.new(1)
+  _ = game.mail(:north, :ordinary)
+  _ = game.mail(:west, :express)
+  lines = drawing(game, :small)
+  expect ["e4", "d4", "d5", "e5"].map(name => marks(lines, at(name))) == ["♚", "←1", "♔↑4", ""]
+}
+
+test "a square that's visited twice says so" {
+  var game = Game.new(1)
+  _ = game.mail(:north, :ordinary)
+  _ = game.mail(:south, :ordinary)
+  _ = game.mail(:north, :ordinary)
+  expect marks(drawing(game, :small), at("e5")) == "♔↑4+"
+}
+
+test "through a whole game, nothing hides a blow's countdown or a step of the route" {
+  scale = each(Scale.all)
+  var game = Game.new(1)
+  while not game.is_over() {
+    if advise(game) is some((direction, service)) { _ = game.mail(direction, service) }
+    lines = drawing(game, scale)
+    for move in game.army.coming_moves() {
+      expect marks(lines, move.to, scale).ends_with("×{move.due - game.now()}")
+    }
+
+    for stop in game.route() {
+      text = marks(lines, stop.square, scale)
+      step = "{look.arrow(stop.letter.direction)}{stop.letter.arrival - game.now()}"
+      expect text.contains(step) or text.contains("+")
+    }
+
+    game.tick()
+  }
+}
