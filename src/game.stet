@@ -60,6 +60,21 @@ pub fn Game.king_at(self, tick: Tick) -> Square {
   destination(@king, @post.in_transit.filter(letter => letter.arrival <= tick))
 }
 
+// Whether this move would land on the king, if nothing more were mailed.
+pub fn Game.is_blow(self, move: Move) -> Bool {
+  is_attacker_taken = @route().any(waypoint => {
+    waypoint.square == move.from and waypoint.letter.arrival <= move.due
+  })
+
+  @king_at(move.due) == move.to and not is_attacker_taken
+}
+
+pub fn Game.next_blow(self) -> Move? { @army.coming_moves().first_where(move => @is_blow(move)) }
+
+pub fn Game.can_arrive_by(self, service: Service, tick: Tick) -> Bool {
+  @now() + service.delay <= tick
+}
+
 pub fn Game.mail(edit self, direction: Direction, service: Service) -> Letter {
   require not @is_over()
 

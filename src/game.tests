@@ -84,3 +84,18 @@ test "a game starts with one stamp on the board, out of the king's reach" (seed:
   game = Game.new(seed)
   expect game.loose_stamps is [stamp] and stamp.steps_to(game.king) >= 2
 }
+
+test "a move stops being a blow once a letter will get him away in time" {
+  var game = under_attack(3)
+  _ = game.mail(:north, :ordinary)
+  expect game.next_blow() == move_of(:rook, "a4-e4", 3)
+  _ = game.mail(:north, :express)
+  expect game.next_blow() is none
+}
+
+test "a move isn't a blow if the route captures the attacker first" {
+  var game = Game { ..quiet_game(), army: army_announcing([move_of(:rook, "e5-e4", 4)], at("e4")) }
+  _ = game.mail(:north, :ordinary)
+  _ = game.mail(:south, :ordinary)
+  expect game.next_blow() is none
+}

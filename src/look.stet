@@ -9,6 +9,7 @@ pub const king_symbol = "♚"
 pub const route_end_symbol = "♔"
 pub const stamp_symbol = "▣"
 
+pub const plain = Style {}
 pub const royal = Style { color: :yellow, bold: true }
 pub const danger = Style { color: :red, bold: true }
 pub const good = Style { color: :green, bold: true }

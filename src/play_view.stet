@@ -1,0 +1,102 @@
+// The screen and the keys while a game is being played.
+import extra/term_ui as ui
+import ./board_view { Scale }
+import ./desk { Desk }
+import ./game { Game }
+import ./keys
+import ./layout
+import ./look
+
+pub fn show(edit desk: Desk, scale: Scale) {
+  if not desk.game.is_over() { handle_events(edit desk) }
+
+  layout.around_board(desk.game, scale, spotlight: desk.game.fatal_move, () => {
+    letters_panel(desk.game)
+    moves_panel(desk.game)
+  })
+
+  status_line(desk)
+  ui.spacer()
+  ui.label(
+    "Arrows or QWE A D ZXC mail a step · Shift or Space: express · Esc quit",
+    style: look.muted,
+  )
+}
+
+fn handle_events(edit desk: Desk) {
+  ui.intercept_keys(event => {
+    (direction, service) = keys.order_for(event) else return false
+    desk.mail(direction, service)
+    true
+  })
+
+  if ui.is_pressed(:char(' ')) { desk.toggle_stamp() }
+  if ui.every("tick", layout.tick_time) { desk.tick() }
+}
+
+fn letters_panel(game: Game) {
+  route = game.route()
+  listing("In the post", route.size, index => {
+    letter = route[index].letter
+    before = if index == 0 { game.king } else { route[index - 1].square }
+    step = if route[index].square == before { "stays {before}" } else { "to {route[index].square}" }
+    ui.label(
+      "{look.letter_text(letter)} {step.pad_end(9)} {countdown(letter.arrival - game.now())}",
+      style: look.service_style(letter.service),
+    )
+  })
+}
+
+fn moves_panel(game: Game) {
+  moves = game.army.coming_moves()
+  listing("Announced", moves.size, index => {
+    move = moves[index]
+    is_blow = game.is_blow(move)
+    warning = if is_blow { "HITS HIM" } else { "" }
+    ui.label(
+      " {look.move_text(move)}  {warning.pad_end(8)} {countdown(move.due - game.now())}",
+      style: if is_blow { look.danger } else { look.plain },
+    )
+  })
+}
+
+// Both panels draw these bars from the same column, so that a race can be judged at a glance.
+fn countdown(ticks: Size) -> Text { "in {ticks} {"■".repeat(ticks)}" }
+
+// A panel with a row for each item, which counts the ones that it has no room for.
+fn listing(title: Str, count: Size, item: fn(Size)) {
+  ui.component(title, () => ui.panel(title, height: :fill, () => ui.with_size((_, rows) => {
+    shown = if count <= rows { count } else { max(rows - 1, 0) }
+    for index in 0..shown { item(index) }
+    if shown < count { ui.label(" and {count - shown} more", style: look.muted) }
+  })))
+}
+
+fn status_line(desk: Desk) {
+  if desk.game.fatal_move is some(move) {
+    return ui.label("The {move.piece} takes the king on {move.to}.", style: look.danger)
+  }
+
+  if desk.is_stamp_ready {
+    return ui.label("The next letter goes by express.", style: look.service_style(:express))
+  }
+
+  match (desk.remark(), desk.game.next_blow()) {
+    (some(:no_stamps), _) =>
+      ui.label("You have no stamps, so nothing goes by express.", style: look.danger)
+    (_, some(blow)) => {
+      advice = if desk.game.can_arrive_by(:ordinary, blow.due) {
+        "Write to him!"
+      } else {
+        "Only express is fast enough!"
+      }
+
+      ui.label("The {blow.piece} will catch him on {blow.to}. {advice}", style: look.danger)
+    }
+    (some(:stamp_collected), none) => ui.label("The king sends you a stamp.", style: look.good)
+    (some(:captured(piece)), none) => ui.label("The king captures a {piece}!", style: look.good)
+    (some(:new_wave), none) =>
+      ui.label("Wave {desk.game.wave()}: the enemy presses harder.", style: look.royal)
+    (none, none) => ui.label("His route is clear, for now.")
+  }
+}

@@ -1,0 +1,65 @@
+import ./player { Player }
+
+test "each direction key mails its step" {
+  (same_keys, step) = each(
+    (["w", "8", "\x1b[A"], "↑ to e5"),
+    (["e", "9", "\x1b[5~"], "↗ to f5"),
+    (["d", "6", "\x1b[C"], "→ to f4"),
+    (["c", "3", "\x1b[6~"], "↘ to f3"),
+    (["x", "s", "\x1b[B"], "↓ to e3"),
+    (["z", "1", "\x1b[F"], "↙ to d3"),
+    (["a", "4", "\x1b[D"], "← to d4"),
+    (["q", "7", "\x1b[H"], "↖ to d5"),
+  )
+  var player = Player.in_game()
+  player.press(same_keys[each(0..3)])
+  expect player.sees("#1 {step} in 4")
+}
+
+test "a capital, Shift or Space sends one letter by express, ahead of the others" {
+  var player = Player.in_game()
+  player.press("w{each("A", "\x1b[1;2D", " a")}w")
+  expect player.sees("#2 ← ▣ to d4 in 1") and player.sees("Stamps 1")
+  expect player.sees("#1 ↑ to d5 in 4") and player.sees("#3 ↑ to d6 in 4")
+}
+
+test "without a stamp, an express letter isn't mailed, and the screen says so" {
+  var player = Player.in_game()
+  player.press("WWW")
+  expect player.sees("You have no stamps") and not player.sees("#3")
+}
+
+test "the clock ticks twice a second" {
+  var player = Player.in_game()
+  player.press("w")
+  player.wait(3)
+  expect player.sees("Tick 3 Time 0:01") and player.sees("#1 ↑ to e5 in 1")
+}
+
+test "letters that don't fit in the panel are counted" {
+  var player = Player.in_game()
+  player.press("d".repeat(30))
+  expect player.sees("#4 → stays h4") and player.sees("#5") and player.sees("and 25 more")
+}
+
+test "the game waits while the terminal is too small" {
+  var player = Player.in_game()
+  player.session.resize(each((79, 24), (80, 21)))
+  player.render()
+  player.wait(5)
+  expect player.sees("enlarge the terminal to 80 by 22")
+  player.session.resize((80, 22))
+  player.render()
+  expect player.sees("Tick 0")
+}
+
+test "a player who does nothing is warned twice, and then loses" {
+  var player = Player.in_game()
+  for text in ["Write to him!", "Only express is fast enough!", "takes the king on e4"] {
+    for _ in 0..100 {
+      if not player.sees(text) { player.wait(1) }
+    }
+
+    expect player.sees(text)
+  }
+}

@@ -1,0 +1,32 @@
+// Runs the whole interface with no terminal.
+import extra/term_ui as ui
+import ./app { App }
+import ./view
+
+pub data Player { app: App, session: ui.Session, screen: Text = "" }
+
+pub fn Player.in_game() -> Player {
+  var player = Player { app: App.new(1), session: ui.Session.new((80, 24)) }
+  player.render()
+  player
+}
+
+pub fn Player.render(edit self) {
+  frame = @session.render((edit provider) => with ui.View = edit provider { view.show(edit @app) })
+  @screen = frame.text()
+}
+
+pub fn Player.press(edit self, keys: Str) {
+  @session.send_keys(keys)
+  @render()
+}
+
+pub fn Player.wait(edit self, ticks: Int) {
+  for _ in 0..ticks {
+    @session.advance(500ms)
+    @render()
+  }
+}
+
+// A run of blanks on the screen counts as one.
+pub fn Player.sees(self, text: Str) -> Bool { @screen.words().list().join(" ").contains(text) }
