@@ -44,7 +44,12 @@ fn refereed_tick(edit game: Game) {
   if game.news.recruit is some(recruit) { squares.push(recruit.square) }
   expect game.army.enemies.map(enemy => enemy.square) == squares
   expect game.is_over() == squares.has(game.king)
-  if game.fatal_move is some(move) { expect before.is_blow(move) }
+
+  // The warning of a blow is neither missed nor a false alarm.
+  for move in before.army.coming_moves().filter(move => move.due == game.now()) {
+    expect before.is_blow(move) == (game.fatal_move == some(move))
+  }
+
   for move in game.army.coming_moves() {
     expect before.army.coming_moves().has(move) or move.due >= game.now() + 3
   }

@@ -37,7 +37,7 @@ pub fn choose_recruit(army: Army, now: Tick, king: Square, edit rng: Rng) -> Ene
     square.is_on_edge()
       and square.steps_to(king) >= 3
       and not army.occupies(square)
-      and not army.is_aiming_at(square)
+      and not is_spoken_for(army, square)
   })
 
   scarcest = Piece.all.min_by(piece => army.enemies.count(enemy => enemy.piece == piece))
@@ -61,11 +61,21 @@ pub fn choose_move(
   var squares = all_squares.filter(to => {
     army.allows(enemy.move_to(to, due), king)
       and not target.is_between(enemy.square, to)
-      and not army.is_aiming_at(to)
+      and not is_spoken_for(army, to)
+      and not crosses_a_landing(army, enemy.square, to)
   })
 
   rng.shuffle(edit squares)  // This settles ties at random.
   enemy.move_to(try squares.min_by(to => squared_distance(to, target)), due)
+}
+
+// These two keep friends out of each other's way, so that only the king can spoil a move.
+fn is_spoken_for(army: Army, square: Square) -> Bool {
+  army.coming_moves().any(move => square == move.to or square.is_between(move.from, move.to))
+}
+
+fn crosses_a_landing(army: Army, from: Square, to: Square) -> Bool {
+  army.coming_moves().any(move => move.to.is_between(from, to))
 }
 
 fn squared_distance(a: Square, b: Square) -> Int {

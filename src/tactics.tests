@@ -44,3 +44,9 @@ test "the first wave is one piece of each kind, far from the king" (seed: Int, s
 
   expect army.enemies.map(enemy => enemy.piece) == [:rook, :bishop, :knight]
 }
+
+test "an enemy doesn't land in a friend's path" {
+  army = army_announcing([move_of(:rook, "a4-e4", 9)], king)
+  expect chosen_square(Army.new(), :knight, "c2", "d4") == at("d4")
+  expect chosen_square(army, :knight, "c2", "d4") == at("e3")
+}
