@@ -4,7 +4,7 @@
 - **What if the king steps into a rook's or a bishop's path after it has announced its move?** Jumping him isn't legal, and stopping short to take him isn't what it announced. So the move is called off, and only landing squares are deadly.
 - **What if an order sends the king onto an enemy?** Every letter has to be carried out, so he captures it, even if it's defended.
 - **What if an order points off the board?** It's mailed all the same, since an express letter may yet change where it starts from. If it still points off the board when it arrives, it's used up and the king stays put.
-- **Which danger was an order "meant to avoid"?** The player never says, so it's inferred when the order is mailed. It's the first announced move that would have caught the king, or else the first one aimed at his square or his route. If there's neither, the replay says that there was no threat.
+- **Which danger was an order "meant to avoid"?** The player never says, so it's inferred when the order is mailed. It's the soonest announced move that the order saves the king from, or else the soonest that would catch him, or else the soonest aimed at his square or his route. If there's none, the replay says that there was no threat.
 
 ## Rules that must always hold
 1. Every letter that I mail is carried out exactly once, on its arrival tick, unless the king has fallen by then.

@@ -1,6 +1,7 @@
 // The adviser's desk: a game in progress, and what the player has been told about it.
 import ./board { Direction, Piece }
 import ./game { Game, NoStamps }
+import ./journal { Journal }
 import ./post { Service, Tick }
 
 const remark_ticks = 6
@@ -8,26 +9,28 @@ const remark_ticks = 6
 pub type Remark = no_stamps | stamp_collected | captured(Piece) | new_wave
 
 pub type Desk {
-  pub readonly game: Game,
+  pub readonly journal: Journal,
   // The next letter goes by express. This is for terminals that don't report Shift with an arrow.
   pub readonly is_stamp_ready: Bool = false,
   last_remark: (Remark, Tick)? = none,
 }
 
-pub fn Desk.new(seed: Int) -> Desk { Desk { game: Game.new(seed) } }
+pub fn Desk.new(seed: Int) -> Desk { Desk { journal: Journal.new(seed) } }
+
+pub fn Desk.game(self) -> read Game { @journal.game }
 
 pub fn Desk.remark(self) -> Remark? {
   (remark, made_at) = try @last_remark
-  if @game.now() - made_at < remark_ticks { remark } else { none }
+  if @game().now() - made_at < remark_ticks { remark } else { none }
 }
 
 pub fn Desk.toggle_stamp(edit self) {
-  if @game.stamps == 0 { return @say(:no_stamps) }
+  if @game().stamps == 0 { return @say(:no_stamps) }
   @is_stamp_ready = not @is_stamp_ready
 }
 
 pub fn Desk.mail(edit self, direction: Direction, service: Service) {
-  _ = @game.mail(direction, if @is_stamp_ready { :express } else { service }) catch NoStamps(_) {
+  @journal.mail(direction, if @is_stamp_ready { :express } else { service }) catch NoStamps(_) {
     return @say(:no_stamps)
   }
 
@@ -35,11 +38,11 @@ pub fn Desk.mail(edit self, direction: Direction, service: Service) {
 }
 
 pub fn Desk.tick(edit self) {
-  wave = @game.wave()
-  @game.tick()
-  if @game.news.stamps_collected > 0 { @say(:stamp_collected) }
-  if @game.news.captured.last() is some(enemy) { @say(:captured(enemy.piece)) }
-  if @game.wave() > wave { @say(:new_wave) }
+  wave = @game().wave()
+  @journal.tick()
+  if @game().news.stamps_collected > 0 { @say(:stamp_collected) }
+  if @game().news.captured.last() is some(enemy) { @say(:captured(enemy.piece)) }
+  if @game().wave() > wave { @say(:new_wave) }
 }
 
-fn Desk.say(edit self, remark: Remark) { @last_remark = (remark, @game.now()) }
+fn Desk.say(edit self, remark: Remark) { @last_remark = (remark, @game().now()) }

@@ -8,11 +8,11 @@ import ./layout
 import ./look
 
 pub fn show(edit desk: Desk, scale: Scale) {
-  if not desk.game.is_over() { handle_events(edit desk) }
+  if not desk.game().is_over() { handle_events(edit desk) }
 
-  layout.around_board(desk.game, scale, spotlight: desk.game.fatal_move, () => {
-    letters_panel(desk.game)
-    moves_panel(desk.game)
+  layout.around_board(desk.game(), scale, spotlight: desk.game().fatal_move, () => {
+    letters_panel(desk.game())
+    moves_panel(desk.game())
   })
 
   status_line(desk)
@@ -73,7 +73,7 @@ fn listing(title: Str, count: Size, item: fn(Size)) {
 }
 
 fn status_line(desk: Desk) {
-  if desk.game.fatal_move is some(move) {
+  if desk.game().fatal_move is some(move) {
     return ui.label("The {move.piece} takes the king on {move.to}.", style: look.danger)
   }
 
@@ -81,11 +81,11 @@ fn status_line(desk: Desk) {
     return ui.label("The next letter goes by express.", style: look.service_style(:express))
   }
 
-  match (desk.remark(), desk.game.next_blow()) {
+  match (desk.remark(), desk.game().next_blow()) {
     (some(:no_stamps), _) =>
       ui.label("You have no stamps, so nothing goes by express.", style: look.danger)
     (_, some(blow)) => {
-      advice = if desk.game.can_arrive_by(:ordinary, blow.due) {
+      advice = if desk.game().can_arrive_by(:ordinary, blow.due) {
         "Write to him!"
       } else {
         "Only express is fast enough!"
@@ -96,7 +96,7 @@ fn status_line(desk: Desk) {
     (some(:stamp_collected), none) => ui.label("The king sends you a stamp.", style: look.good)
     (some(:captured(piece)), none) => ui.label("The king captures a {piece}!", style: look.good)
     (some(:new_wave), none) =>
-      ui.label("Wave {desk.game.wave()}: the enemy presses harder.", style: look.royal)
+      ui.label("Wave {desk.game().wave()}: the enemy presses harder.", style: look.royal)
     (none, none) => ui.label("His route is clear, for now.")
   }
 }

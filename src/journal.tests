@@ -1,0 +1,64 @@
+import ./notation { at, move_of }
+
+const rook_blow = move_of(:rook, "e7-e4", 19)
+
+// In this game, the king on e4 is first threatened on tick 12, by `rook_blow`.
+fn idle_until(tick: Tick) -> Journal {
+  var journal = Journal.new(1)
+  journal.wait_until(tick)
+  journal
+}
+
+fn Journal.wait_until(edit self, tick: Tick) {
+  while @game.now() < tick { @tick() }
+}
+
+fn Journal.outcomes(self) -> List<Outcome> { @orders.map(order => order.outcome) }
+
+test "an order that's mailed in peace has no danger" {
+  var journal = idle_until(0)
+  journal.mail(:north, :ordinary)
+  journal.wait_until(4)
+  expect journal.orders is [order] and order.danger is none and order.reached == at("e5")
+}
+
+test "each step of an escape is filed under the blow that he ran from" {
+  var journal = idle_until(12)
+  for _ in 0..2 { journal.mail(:south, :ordinary) }
+  journal.wait_until(18)
+  expect journal.orders.all(order => order.danger == rook_blow and order.outcome is :open)
+  journal.tick()
+  expect journal.outcomes() == [:dodged, :dodged]
+}
+
+test "a letter is too late even if an express one then saves him" {
+  var journal = idle_until(16)
+  journal.mail(:east, :ordinary)
+  journal.mail(:south, :express)
+  journal.wait_until(20)
+  expect journal.outcomes() == [:too_late, :dodged]
+  expect journal.orders[0].reached == at("f3")
+}
+
+test "a step into the rook's path blocks it" {
+  var journal = idle_until(15)
+  journal.mail(:north, :ordinary)
+  journal.wait_until(19)
+  expect journal.outcomes() == [:blocked]
+}
+
+test "a charge takes the attacker" {
+  var journal = idle_until(15)
+  for _ in 0..3 { journal.mail(:north, :ordinary) }
+  journal.wait_until(19)
+  expect journal.outcomes() == [:attacker_taken, :attacker_taken, :attacker_taken]
+}
+
+test "fleeing a second blow can bring him back under the first" {
+  var journal = idle_until(15)
+  journal.mail(:east, :ordinary)
+  journal.mail(:west, :ordinary)
+  journal.wait_until(19)
+  expect journal.orders[1].danger == move_of(:bishop, "h6-f4", 21)
+  expect journal.outcomes() == [:struck, :open]
+}
