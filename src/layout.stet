@@ -62,3 +62,15 @@ fn header(game: Game) {
     ui.label("{look.stamp_symbol} Stamps {game.stamps} ", style: look.service_style(:express))
   })
 }
+
+pub fn epitaph(fatal: Move) {
+  ui.label(
+    "The {fatal.piece} takes the king on {fatal.to}. He survived for {clock_text(fatal.due)}.",
+    style: look.danger,
+  )
+}
+
+pub fn footer(key_help: Str) {
+  ui.spacer()
+  ui.label(key_help, style: look.muted)
+}

@@ -16,11 +16,7 @@ pub fn show(edit desk: Desk, scale: Scale) {
   })
 
   status_line(desk)
-  ui.spacer()
-  ui.label(
-    "Arrows or QWE A D ZXC mail a step · Shift or Space: express · Esc quit",
-    style: look.muted,
-  )
+  layout.footer("Arrows or QWE A D ZXC mail · Shift or Space express · Esc quit")
 }
 
 fn handle_events(edit desk: Desk) {
@@ -73,9 +69,7 @@ fn listing(title: Str, count: Size, item: fn(Size)) {
 }
 
 fn status_line(desk: Desk) {
-  if desk.game().fatal_move is some(move) {
-    return ui.label("The {move.piece} takes the king on {move.to}.", style: look.danger)
-  }
+  if desk.game().fatal_move is some(move) { return layout.epitaph(move) }
 
   if desk.is_stamp_ready {
     return ui.label("The next letter goes by express.", style: look.service_style(:express))

@@ -55,11 +55,7 @@ test "the game waits while the terminal is too small" {
 
 test "a player who does nothing is warned twice, and then loses" {
   var player = Player.in_game()
-  for text in ["Write to him!", "Only express is fast enough!", "takes the king on e4"] {
-    for _ in 0..100 {
-      if not player.sees(text) { player.wait(1) }
-    }
-
-    expect player.sees(text)
-  }
+  player.wait_for("Write to him!")
+  player.wait_for("Only express is fast enough!")
+  player.wait_for("The rook takes the king on e4. He survived for 0:09.")
 }

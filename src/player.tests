@@ -30,3 +30,12 @@ pub fn Player.wait(edit self, ticks: Int) {
 
 // A run of blanks on the screen counts as one.
 pub fn Player.sees(self, text: Str) -> Bool { @screen.words().list().join(" ").contains(text) }
+
+pub fn Player.wait_for(edit self, text: Str) {
+  for _ in 0..300 {
+    if @sees(text) { break }
+    @wait(1)
+  }
+
+  expect @sees(text)
+}

@@ -1,10 +1,25 @@
-// Chooses what the terminal shows.
+// Chooses what the terminal shows, and moves from one screen to the next.
 import extra/term_ui as ui
 import ./app { App }
+import ./board_view { Scale }
 import ./layout
 import ./play_view
+import ./replay_view
+
+// This also swallows the last frantic keys, which would otherwise steer the replay.
+const mourning_time = 3s
 
 pub fn show(edit app: App) {
-  layout.page(scale => play_view.show(edit app.desk, scale))
+  layout.page(scale => show_screen(edit app, scale))
   if ui.is_pressed(:escape) { ui.quit() }
+}
+
+fn show_screen(edit app: App, scale: Scale) {
+  if app.has_king_just_fallen() and ui.after("mourning", mourning_time) { app.start_replay() }
+  if app.screen is not :playing(_) and ui.is_pressed(:enter) { app.start_game() }
+
+  match edit app.screen {
+    :playing(desk) => play_view.show(edit desk, scale)
+    :replaying(replay) => replay_view.show(edit replay, scale)
+  }
 }

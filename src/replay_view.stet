@@ -1,0 +1,102 @@
+// The screen and the keys of the replay, which shows each order beside its danger.
+import extra/term_ui as ui
+import extra/tui { Style }
+import ./board_view { Scale }
+import ./journal { Order, Outcome }
+import ./layout
+import ./look
+import ./replay { Replay }
+
+// The replay hurries through the ticks, and lingers on each order.
+const time_per_tick = 200ms
+const time_per_order = 800ms
+
+table outcome_text(outcome: Outcome) -> Str {
+  :open           => "game ended"
+  :dodged         => "dodged"
+  :blocked        => "blocked"
+  :attacker_taken => "attacker taken"
+  :too_late       => "too late"
+  :struck         => "struck him"
+}
+
+table outcome_style(outcome: Outcome) -> Style {
+  :open                                  => look.plain
+  :dodged or :blocked or :attacker_taken => look.good
+  :too_late or :struck                   => look.danger
+}
+
+pub fn show(edit replay: Replay, scale: Scale) {
+  handle_events(edit replay)
+
+  danger = replay.current_order()?.danger
+  pending = replay.game.army.coming_moves().first_where(move => danger == some(move))
+  layout.around_board(replay.game, scale, spotlight: replay.game.fatal_move else pending, () => {
+    orders_panel(replay)
+  })
+
+  caption(replay)
+  toggle = if replay.is_playing { "pause" } else { "play" }
+  layout.footer("Space {toggle} · ←→ step · ↑↓ order · Home/End · Enter new game · Esc quit")
+}
+
+fn handle_events(edit replay: Replay) {
+  if ui.is_pressed(:char(' ')) { replay.toggle_playing() }
+  if ui.is_pressed(:left) { replay.step_back() }
+  if ui.is_pressed(:right) { replay.step_forward() }
+  if ui.is_pressed(:up) { replay.to_previous_order() }
+  if ui.is_pressed(:down) { replay.to_next_order() }
+  if ui.is_pressed(:home) { replay.seek(0) }
+  if ui.is_pressed(:end) { replay.seek(replay.length()) }
+
+  delay = if replay.is_at_order() { time_per_order } else { time_per_tick }
+  if replay.is_playing and ui.after("step {replay.position()}", delay) { replay.advance() }
+}
+
+fn orders_panel(replay: Replay) {
+  ui.panel(if replay.is_playing { "Replay" } else { "Replay, paused" }, height: :fill, () => {
+    ui.progress_bar(replay.position(), replay.length(), style: look.muted)
+    ui.label("  Order    Danger   Outcome", style: look.muted)
+    if replay.journal.orders.is_empty() { ui.label("  You never wrote.") }
+    ui.with_size(
+      (_, rows) => order_rows(replay.journal.orders, replay.game.post.mailed_count, rows)
+    )
+  })
+}
+
+// Scrolls to keep the current order in the middle. Those still to be mailed are dimmed.
+fn order_rows(orders: [Order], current: Size, rows: Size) {
+  first = (current - 1 - rows / 2).clamp(0, max(orders.size - rows, 0))
+  for order in orders[first..].first_items(rows) {
+    is_current = order.letter.number == current
+    style = if order.letter.number > current { look.muted } else { outcome_style(order.outcome) }
+    danger = order.danger.map(move => "{look.move_text(move)}  {outcome_text(order.outcome)}")
+    ui.label(
+      "{if is_current { ">" } else { " " }}{look.letter_text(order.letter)}  {danger else "no threat"}",
+      style: Style { ..style, reverse: is_current },
+    )
+  }
+}
+
+fn caption(replay: Replay) {
+  if replay.game.fatal_move is some(move) { return layout.epitaph(move) }
+  order = replay.current_order() else return ui.label("The king waits for his first letter.")
+
+  letter = order.letter
+  arrival = match order.reached {
+    some(square) => "left him on {square} at tick {letter.arrival}"
+    none => "never arrived"
+  }
+
+  direction = letter.direction.name.replace("_", "-")
+  ui.label(
+    "#{letter.number}, {direction}, mailed {letter.service} at tick {order.mailed_at}, {arrival}.",
+    style: look.service_style(letter.service),
+  )
+
+  move = order.danger else return ui.label("Nothing was aimed at him or his route.")
+  ui.label(
+    "Against the {move.piece}'s {move.from}-{move.to}, due at tick {move.due}: {outcome_text(order.outcome)}.",
+    style: outcome_style(order.outcome),
+  )
+}

@@ -1,0 +1,62 @@
+import ./player { Player }
+
+// The rook announces e7-e4 at tick 12, for tick 19.
+fn watching_replay(keys: Str, at_tick: Int) -> Player {
+  var player = Player.in_game()
+  player.wait(at_tick)
+  player.press(keys)
+  player.wait_for("Replay")
+  player
+}
+
+test "the replay starts by itself, and shows an order beside its danger" {
+  var player = watching_replay("s", at_tick: 13)
+  expect player.sees("Tick 0") and player.sees("#1 ↓ ♜ e7-e4 dodged")
+  player.wait_for("#1, south, mailed ordinary at tick 13, left him on e3 at tick 17.")
+  expect player.sees("Tick 13") and player.sees("Against the rook's e7-e4, due at tick 19: dodged.")
+  player.wait_for("takes the king")
+  expect player.sees("Replay, paused")
+}
+
+test "a letter that the king didn't live to read is shown too" {
+  var player = watching_replay("s", at_tick: 17)
+  player.press("\x1b[B")
+  expect player.sees("> #1 ↓ ♜ e7-e4 too late") and player.sees("never arrived")
+}
+
+test "the list scrolls to every order" {
+  var player = watching_replay("ad".repeat(20), at_tick: 0)
+  for number in 1..=40 {
+    player.press("\x1b[B")
+    expect player.sees("> #{number} {if number % 2 == 1 { "←" } else { "→" }} no threat")
+  }
+}
+
+test "the replay can be paused, stepped and wound to either end" {
+  var player = watching_replay("", at_tick: 0)
+  expect player.sees("You never wrote.")
+  for (keys, tick) in [
+    (" ", 0),
+    ("\x1b[C", 1),
+    ("\x1b[F\x1b[C", 19),
+    ("\x1b[D", 18),
+    ("\x1b[H", 0),
+  ] {
+    player.press(keys)
+    player.wait(2)
+    expect player.sees("Tick {tick} ")
+  }
+}
+
+test "keys that come just after the fall do nothing" {
+  var player = Player.in_game()
+  player.wait_for("takes the king")
+  player.press("wW \r")
+  player.wait_for("You never wrote.")
+}
+
+test "Enter starts a new game" {
+  var player = watching_replay("", at_tick: 0)
+  player.press("\rw")
+  expect player.sees("Tick 0") and player.sees("#1 ↑ to e5 in 4")
+}
