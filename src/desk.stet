@@ -12,6 +12,7 @@ pub type Desk {
   pub readonly journal: Journal,
   // The next letter goes by express. This is for terminals that don't report Shift with an arrow.
   pub readonly is_stamp_ready: Bool = false,
+  pub readonly is_paused: Bool = false,
   last_remark: (Remark, Tick)? = none,
 }
 
@@ -23,6 +24,8 @@ pub fn Desk.remark(self) -> Remark? {
   (remark, made_at) = try @last_remark
   if @game().now() - made_at < remark_ticks { remark } else { none }
 }
+
+pub fn Desk.toggle_pause(edit self) { @is_paused = not @is_paused }
 
 pub fn Desk.toggle_stamp(edit self) {
   if @game().stamps == 0 { return @say(:no_stamps) }

@@ -6,8 +6,9 @@ import ./game { Game }
 import ./keys
 import ./layout
 import ./look
+import ./post { Tick }
 
-pub fn show(edit desk: Desk, scale: Scale) {
+pub fn show(edit desk: Desk, scale: Scale, best_time: Tick?) {
   if not desk.game().is_over() { handle_events(edit desk) }
 
   layout.around_board(desk.game(), scale, spotlight: desk.game().fatal_move, () => {
@@ -16,10 +17,17 @@ pub fn show(edit desk: Desk, scale: Scale) {
   })
 
   status_line(desk)
-  layout.footer("Arrows or QWE A D ZXC mail · Shift or Space express · Esc quit")
+  if best_time is some(ticks) {
+    ui.label("Your best time is {layout.clock_text(ticks)}.", style: look.muted)
+  }
+
+  layout.footer("Arrows or QWE A D ZXC mail · Shift or Space express · P pause · Esc quit")
 }
 
 fn handle_events(edit desk: Desk) {
+  if ui.is_pressed(:char('p')) or ui.is_pressed(:char('P')) { desk.toggle_pause() }
+  if desk.is_paused { return }
+
   ui.intercept_keys(event => {
     (direction, service) = keys.order_for(event) else return false
     desk.mail(direction, service)
@@ -70,6 +78,10 @@ fn listing(title: Str, count: Size, item: fn(Size)) {
 
 fn status_line(desk: Desk) {
   if desk.game().fatal_move is some(move) { return layout.epitaph(move) }
+
+  if desk.is_paused {
+    return ui.label("Paused. Press P to go on.", style: look.royal)
+  }
 
   if desk.is_stamp_ready {
     return ui.label("The next letter goes by express.", style: look.service_style(:express))

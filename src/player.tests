@@ -5,9 +5,15 @@ import ./view
 
 pub data Player { app: App, session: ui.Session, screen: Text = "" }
 
-pub fn Player.in_game() -> Player {
-  var player = Player { app: App.new(1), session: ui.Session.new((80, 24)) }
+pub fn Player.at_title(size: (Int, Int)) -> Player {
+  var player = Player { app: App.new(1), session: ui.Session.new(size) }
   player.render()
+  player
+}
+
+pub fn Player.in_game() -> Player {
+  var player = Player.at_title((80, 24))
+  player.press("\r")
   player
 }
 

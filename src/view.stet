@@ -5,6 +5,7 @@ import ./board_view { Scale }
 import ./layout
 import ./play_view
 import ./replay_view
+import ./title_view
 
 // This also swallows the last frantic keys, which would otherwise steer the replay.
 const mourning_time = 3s
@@ -19,7 +20,8 @@ fn show_screen(edit app: App, scale: Scale) {
   if app.screen is not :playing(_) and ui.is_pressed(:enter) { app.start_game() }
 
   match edit app.screen {
-    :playing(desk) => play_view.show(edit desk, scale)
+    :title => title_view.show()
+    :playing(desk) => play_view.show(edit desk, scale, app.best_time)
     :replaying(replay) => replay_view.show(edit replay, scale)
   }
 }

@@ -28,9 +28,12 @@ fn main() {
   :started(child) = exec.start(program, options) else panic("it didn't start")
   terminal = Exec.stream(child, :input) else panic("it has no terminal")
   var screen = tui.Pane.new(80, 24, 0)
+  wait_for(terminal, edit screen, "Enter begin")
+  terminal.add("\r".bytes)
   wait_for(terminal, edit screen, "Stamps 2")
   terminal.add("W".bytes)
   wait_for(terminal, edit screen, "Stamps 1")
+  wait_for(terminal, edit screen, "Time 0:01")
   terminal.add("\x1b".bytes)
 
   // Read to the end, since it can't end while the terminal's buffer is full.
