@@ -14,3 +14,15 @@
 5. My king only ever falls to a move that I was warned of in time to answer by express.
 6. An express letter costs me exactly one stamp, and I can't send one without.
 7. The replay is the game that I played, and shows every order beside its danger.
+
+## Other rules
+- The board is 8 by 8, and the king starts on e4 with two stamps. Any number of letters may be mailed in one tick. He then takes all of those steps on one tick, capturing and collecting along the way.
+- Check means nothing. The king falls only when an enemy lands on him.
+- A stamp is dropped every 16 ticks, at least two steps from the king, unless two already lie on the board. Enemies leave stamps alone.
+- With no stamp, an express letter isn't mailed at all. It doesn't fall back to the ordinary post.
+- A wave lasts 48 ticks. The first has three enemies, and each later one has one more, up to twelve. A missing enemy joins every fourth tick, unannounced, on the edge and at least three steps from the king.
+- In the first wave, rooks give 9 ticks' notice, bishops 8 and knights 7. Each wave takes a tick off, down to 3.
+- An enemy aims at where the letters already mailed will have put the king, or as near to it as it can get. Enemies keep off each other's paths and landing squares.
+- Nothing can be mailed during a pause. The game also pauses while the terminal is too small.
+- The replay starts three seconds after the king falls.
+- Each new game uses the next seed. The best time is kept until the program ends, and nothing is saved.

@@ -82,12 +82,14 @@ pub fn Game.mail(edit self, direction: Direction, service: Service) -> Letter {
   claim if fails { identical(self, old self) }
   claim if succeeds {
     @post.in_transit.has(result)
+      and @post.in_transit.size == old @post.in_transit.size + 1
       and result.direction == direction
       and result.arrival == @now() + service.delay
       and @stamps == old @stamps - if service is :express { 1 } else { 0 }
   }
 
-  claim @king == old @king and @army == old @army and not @is_over()
+  claim every letter in old @post.in_transit { @post.in_transit.has(letter) }
+  claim @now() == old @now() and @king == old @king and @army == old @army and not @is_over()
 
   if service is :express { @stamps = Size.of(@stamps - 1) else fail NoStamps {} }
   @post.mail(direction, service)
@@ -102,6 +104,8 @@ pub fn Game.tick(edit self) {
   claim @news.delivered + @post.in_transit == old @post.in_transit
   claim every letter in @news.delivered { letter.arrival == @now() }
   claim @king == walk(old @king, @news.delivered)
+
+  claim @stamps == old @stamps + @news.stamps_collected
 
   // He's where the route said, and the rest of it stands, whatever the enemies did.
   claim @king == forecast(old @king, old @post.in_transit, @now())
