@@ -108,7 +108,10 @@ pub fn Game.tick(edit self) {
   claim @stamps == old @stamps + @news.stamps_collected
 
   // He's where the route said, and the rest of it stands, whatever the enemies did.
-  claim @king == forecast(old @king, old @post.in_transit, @now())
+  claim @king == forecast(old @king, old @post.in_transit, @now()) by {
+    forecast_survives_delivery(old @king, @news.delivered, @post.in_transit, @now())
+  }
+
   claim every later: Tick {
     if later >= @now() {
       forecast(@king, @post.in_transit, later) == forecast(old @king, old @post.in_transit, later)
@@ -155,6 +158,7 @@ spec fn is_accounted_for(enemy: Enemy, earlier: [Enemy], now: Tick) -> Bool {
 
 fn Game.carry_out(edit self, letters: [Letter]) {
   claim @king == walk(old @king, letters)
+  claim @stamps - @news.stamps_collected == old @stamps - old @news.stamps_collected
   claim every enemy in @army.enemies { (old @army.enemies).has(enemy) }
 
   for letter in letters {
