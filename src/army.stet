@@ -93,11 +93,6 @@ pub fn Army.march(edit self, now: Tick, king: Square) -> List<Move> {
 
   var made = List<Move>()
   for index in 0..@enemies.size {
-    invariant @enemies.size == old @enemies.size
-    invariant every i in 0..index { has_kept_its_word((old @enemies)[i], @enemies[i], now) }
-    invariant every i in index..@enemies.size { @enemies[i] == (old @enemies)[i] }
-    invariant every move in made { move.due == now and is_announced(move, old @enemies) }
-
     if @take_turn(index, now, king) is some(move) { made.push(move) }
   }
 

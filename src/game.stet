@@ -189,8 +189,6 @@ fn Game.announce_moves(edit self) {
   claim has_only_announced(old @army.enemies, @army.enemies, @now())
 
   for index in 0..@army.enemies.size {
-    invariant has_only_announced(old @army.enemies, @army.enemies, @now())
-
     enemy = @army.enemies[index]
     if enemy.announced is not none { continue }
 

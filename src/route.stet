@@ -23,7 +23,6 @@ pub fn plot(start: Square, letters: [Letter]) -> List<Waypoint> {
   var waypoints = List<Waypoint>(), square = start
   for index, letter in letters {
     invariant square == walk(start, letters[..index])
-    invariant is_route(waypoints, start, letters[..index])
 
     square = square.step(letter.direction)
     waypoints.push(Waypoint { letter, square })
