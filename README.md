@@ -21,7 +21,7 @@ In the replay, Space pauses, ← and → step, ↑ and ↓ go from order to orde
 ## What's proved
 - No letter is lost or carried out twice. While the king lives, he takes one step for each on its arrival tick, and ties go by mailing order.
 - The route has a stop for every letter in transit, and if nothing more is mailed, he goes where it says, whatever the enemies do.
-- An enemy only moves to the square that it announced, on the tick that it announced, and it gives at least three ticks' notice. The king only falls to such a move.
+- Once it has joined the board, an enemy only moves to the square that it announced, on the tick that it announced, and it gives at least three ticks' notice. The king only falls to such a move.
 - A move is legal when it's announced, and is made only if it's still legal. That rests on the definitions of a step, of each piece's moves and of the squares that they pass over, which are only tested.
 - An express letter costs one stamp, and is refused just when there's none. An ordinary letter is free, and is never refused.
 - The record for the replay has one entry for each letter, in mailing order.
