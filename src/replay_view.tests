@@ -24,6 +24,48 @@ test "a letter that the king didn't live to read is shown too" {
   expect player.sees("> #1 ↓ ♜ e7-e4 too late") and player.sees("never arrived")
 }
 
+test "an order that walks him under a blow is shown beside it" {
+  var player = watching_replay("www", at_tick: 2)
+  expect player.sees("#1 ↑ no threat") and player.sees("#2 ↑ no threat")
+  expect player.sees("#3 ↑ ♜ h7-e7 struck him")
+  player.press("\x1b[F")
+  expect player.sees("Tick 10 ")
+}
+
+test "a blow that an order brings on comes before one that he had already escaped" {
+  var player = watching_replay("xe", at_tick: 15)
+  expect player.sees("#1 ↓ ♜ e7-e4 dodged") and player.sees("#2 ↗ ♝ h6-f4 struck him")
+  player.press("\x1b[F")
+  expect player.sees("Tick 21 ")
+}
+
+test "an order that walks him under a blow keeps it, though the next one saves him" {
+  var player = Player.in_game()
+  player.wait(2)
+  player.press("www")
+  player.wait(1)
+  player.press("x")
+  player.wait_for("Replay")
+  expect player.sees("#3 ↑ ♜ h7-e7 dodged") and player.sees("#4 ↓ ♜ h7-e7 dodged")
+}
+
+test "an express letter answers for the route that it shifts" {
+  var player = watching_replay("wwW", at_tick: 2)
+  expect player.sees("#1 ↑ no threat") and player.sees("#2 ↑ no threat")
+  expect player.sees("#3 ↑ ▣ ♜ h7-e7 struck him")
+}
+
+test "an order that takes him to a square just after a blow has dodged it, and isn't too late" {
+  var player = watching_replay("www", at_tick: 7)
+  expect player.sees("#1 ↑ no threat") and player.sees("#2 ↑ no threat")
+  expect player.sees("#3 ↑ ♜ h7-e7 dodged")
+}
+
+test "an order that trades one blow for another is shown beside the one that it saves him from" {
+  var player = watching_replay("da", at_tick: 15)
+  expect player.sees("#1 → ♜ e7-e4 struck him") and player.sees("#2 ← ♝ h6-f4 game ended")
+}
+
 test "the list scrolls to every order" {
   var player = watching_replay("ad".repeat(20), at_tick: 0)
   for number in 1..=40 {
