@@ -4,7 +4,6 @@
 - **What if the king steps into a rook's or a bishop's path after it has announced its move?** Jumping him isn't legal, and stopping short to take him isn't what it announced. So the move is called off, and only landing squares are deadly.
 - **What if an order sends the king onto an enemy?** Every letter has to be carried out, so he captures it, even if it's defended.
 - **What if an order points off the board?** It's mailed all the same, since an express letter may yet change where it starts from. If it still points off the board when it arrives, it's used up and the king stays put.
-- **Which danger was an order "meant to avoid"?** The player never says, so it's inferred when the order is mailed. It's the soonest announced move that the order saves the king from, or else the soonest that would catch him, or else the soonest aimed at his square or his route. If there's none, the replay says that there was no threat.
 
 ## Rules that must always hold
 1. Every letter that I mail is carried out exactly once, on its arrival tick, unless the king has fallen by then.
@@ -14,6 +13,8 @@
 5. My king only ever falls to a move that I was warned of in time to answer by express.
 6. An express letter costs me exactly one stamp, and I can't send one without.
 7. The replay is the game that I played, and shows every order beside its danger.
+8. The replay never says "no threat" of an order if, once it was mailed, an announced move was aimed at my king or his route.
+9. An order that saves him from a blow is shown beside that blow, or beside the soonest if it saves him from several.
 
 ## Other rules
 - The board is 8 by 8, and the king starts on e4 with two stamps. Any number of letters may be mailed in one tick. He then takes all of those steps on one tick, capturing and collecting along the way.
@@ -25,4 +26,8 @@
 - An enemy aims at where the letters already mailed will have put the king, or as near to it as it can get. Enemies keep off each other's paths and landing squares.
 - Nothing can be mailed during a pause. The game also pauses while the terminal is too small.
 - The replay starts three seconds after the king falls.
+- An order's danger is settled when it's mailed, express or not, among the moves announced by then. It's the first of these that exists, and otherwise there's no threat:
+  1. The soonest move that the order saves the king from.
+  2. The soonest that would catch him, with this order in the post.
+  3. The soonest aimed at his square or his route, either as the route was or as this order leaves it.
 - Each new game uses the next seed. The best time is kept until the program ends, and nothing is saved.

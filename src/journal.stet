@@ -3,7 +3,7 @@ import ./army { Move }
 import ./board { Direction, Square }
 import ./game { Game }
 import ./post { Letter, Service, Tick }
-import ./route { plot }
+import ./route { plot, walk }
 
 // What became of an order's danger. It's `open` until the move is made or called off.
 pub type Outcome = open | dodged | blocked | attacker_taken | too_late | struck
@@ -33,6 +33,46 @@ pub fn Journal.new(seed: Int) -> Journal {
 pub fn Journal.mail(edit self, direction: Direction, service: Service) {
   require not @game.is_over()
 
+  claim if succeeds { @orders.size == old @orders.size + 1 }
+  claim every index, order in old @orders { @orders[index] == order }
+
+  // A danger is never made up.
+  claim if succeeds and @orders.last()?.danger is some(danger) {
+    @game.army.coming_moves().has(danger) and concerns(danger, old @game, @game)
+  }
+
+  // There's a danger if anything is aimed at him or his route. Only a blow hides a sooner move.
+  claim if succeeds {
+    every move in @game.army.coming_moves() {
+      if concerns(move, old @game, @game) {
+        @orders.last()?.danger is some(danger)
+          and (danger.due <= move.due or (old @game).is_blow(danger) or @game.is_blow(danger))
+      }
+    }
+  }
+
+  // An order that saves him is shown beside the soonest blow that it saves him from.
+  claim if succeeds {
+    every move in @game.army.coming_moves() {
+      if is_averted(move, old @game, @game) {
+        @orders.last()?.danger is some(danger)
+          and is_averted(danger, old @game, @game)
+          and danger.due <= move.due
+      }
+    }
+  }
+
+  // Only a blow that it saves him from can hide the soonest one that it leaves him under.
+  claim if succeeds {
+    every move in @game.army.coming_moves() {
+      if @game.is_blow(move) {
+        @orders.last()?.danger is some(danger)
+          and (is_averted(danger, old @game, @game)
+            or (@game.is_blow(danger) and danger.due <= move.due))
+      }
+    }
+  }
+
   blows = @game.army.coming_moves().filter(move => @game.is_blow(move))
   near_miss = first_near_miss(@game)
   letter = @game.mail(direction, service)
@@ -47,6 +87,20 @@ pub fn Journal.mail(edit self, direction: Direction, service: Service) {
   })
 }
 
+spec fn is_aimed_at(move: Move, game: Game) -> Bool {
+  letters = game.post.in_transit
+  move.to == game.king
+    or any index in 0..letters.size { move.to == walk(game.king, letters[..index + 1]) }
+}
+
+spec fn concerns(move: Move, before: Game, after: Game) -> Bool {
+  is_aimed_at(move, before) or is_aimed_at(move, after)
+}
+
+spec fn is_averted(move: Move, before: Game, after: Game) -> Bool {
+  before.is_blow(move) and not after.is_blow(move)
+}
+
 // The soonest move that's aimed at the king's square, or at any on his route.
 fn first_near_miss(game: Game) -> Move? {
   route = game.route()
@@ -57,6 +111,10 @@ fn first_near_miss(game: Game) -> Move? {
 
 pub fn Journal.tick(edit self) {
   require not @game.is_over()
+
+  // An order's danger is settled when it's mailed.
+  claim @orders.size == old @orders.size
+  claim every index, order in @orders { order.danger == (old @orders)[index].danger }
 
   start = @game.king
   @game.tick()

@@ -1,3 +1,4 @@
+import random
 import ./notation { at, move_of }
 
 const rook_blow = move_of(:rook, "e7-e4", 19)
@@ -61,4 +62,29 @@ test "fleeing a second blow can bring him back under the first" {
   journal.wait_until(19)
   expect journal.orders[1].danger == move_of(:bishop, "h6-f4", 21)
   expect journal.outcomes() == [:struck, :open]
+}
+
+// Lets a game run with nothing more mailed, and says whether the king falls to this move.
+fn falls_to(move: Move, take game: Game) -> Bool {
+  while not game.is_over() and game.now() < move.due { game.tick() }
+  game.fatal_move == some(move)
+}
+
+test "a king's last order shows the move that kills him, or a blow that it averted" (seed: Int) {
+  var journal = Journal.new(seed), rng = random.stream(seed, 1)
+  while not journal.game.is_over() {
+    for _ in 0..rng.below(3) {
+      before = copy journal.game
+      is_express = before.stamps > 0 and rng.chance(0.1)
+      journal.mail(Direction.all[rng.below(8)], if is_express { :express } else { :ordinary })
+
+      // Each order is judged as if it were the last, by playing on without any more.
+      moves = before.army.coming_moves()
+      fatal = moves.first_where(move => falls_to(move, journal.game)) else continue
+      expect journal.orders.last()?.danger is some(danger)
+        and (danger == fatal or (before.is_blow(danger) and not journal.game.is_blow(danger)))
+    }
+
+    journal.tick()
+  }
 }
