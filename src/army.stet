@@ -47,6 +47,11 @@ pub fn Army.is_aiming_at(self, square: Square) -> Bool {
 
 // The announced moves, soonest first.
 pub fn Army.coming_moves(self) -> List<Move> {
+  claim every move in result { is_announced(move, @enemies) }
+  claim every enemy in @enemies {
+    if enemy.announced is some(move) { result.has(move) }
+  }
+
   @enemies.filter_map(enemy => enemy.announced).sorted_by(move => move.due)
 }
 

@@ -3,7 +3,10 @@ import random
 import ./army { Army, Enemy, Move, is_announced }
 import ./board { Direction, Square, all_squares }
 import ./post { Letter, Post, Service, Tick }
-import ./route { Waypoint, destination, forecast, forecast_survives_delivery, is_route, plot, walk }
+import ./route {
+  Waypoint, destination, forecast, forecast_is_visited, forecast_survives_delivery, is_route, plot,
+  visits, walk,
+}
 import ./tactics { Wave }
 
 const starting_square = Square { file: 4, rank: 3 }
@@ -60,8 +63,19 @@ pub fn Game.king_at(self, tick: Tick) -> Square {
   destination(@king, @post.in_transit.filter(letter => letter.arrival <= tick))
 }
 
+// The square that he's on counts too.
+pub fn Game.is_on_route(self, square: Square) -> Bool {
+  claim result == visits(@king, @post.in_transit, square)
+
+  square == @king or @route().any(waypoint => waypoint.square == square)
+}
+
 // Whether this move would land on the king, if nothing more were mailed.
 pub fn Game.is_blow(self, move: Move) -> Bool {
+  claim if result { visits(@king, @post.in_transit, move.to) } by {
+    forecast_is_visited(@king, @post.in_transit, move.due)
+  }
+
   is_attacker_taken = @route().any(waypoint => {
     waypoint.square == move.from and waypoint.letter.arrival <= move.due
   })

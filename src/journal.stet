@@ -3,7 +3,7 @@ import ./army { Move }
 import ./board { Direction, Square }
 import ./game { Game }
 import ./post { Letter, Service, Tick }
-import ./route { plot, walk }
+import ./route { plot, visits }
 
 // What became of an order's danger. It's `open` until the move is made or called off.
 pub type Outcome = open | dodged | blocked | attacker_taken | too_late | struck
@@ -73,40 +73,36 @@ pub fn Journal.mail(edit self, direction: Direction, service: Service) {
     }
   }
 
-  blows = @game.army.coming_moves().filter(move => @game.is_blow(move))
-  near_miss = first_near_miss(@game)
+  before = copy @game
   letter = @game.mail(direction, service)
 
-  blow = blows.first_where(move => not @game.is_blow(move)) else blows.first()
-  is_too_late = blow is some(move) and letter.arrival > move.due
+  danger = find_danger(before, @game)
+  is_too_late = danger is some(move) and letter.arrival > move.due and @game.is_blow(move)
   @orders.push(Order {
     letter,
     mailed_at: @game.now(),
-    danger: blow else near_miss,
+    danger,
     outcome: if is_too_late { :too_late } else { :open },
   })
 }
 
-spec fn is_aimed_at(move: Move, game: Game) -> Bool {
-  letters = game.post.in_transit
-  move.to == game.king
-    or any index in 0..letters.size { move.to == walk(game.king, letters[..index + 1]) }
+// Takes the game just before an order was mailed, and just after.
+fn find_danger(before: Game, after: Game) -> Move? {
+  moves = after.army.coming_moves()
+  threats = moves.filter(move => before.is_on_route(move.to) or after.is_on_route(move.to))
+
+  threats.first_where(move => before.is_blow(move) and not after.is_blow(move))
+    else threats.first_where(move => after.is_blow(move))
+    else threats.first()
 }
 
 spec fn concerns(move: Move, before: Game, after: Game) -> Bool {
-  is_aimed_at(move, before) or is_aimed_at(move, after)
+  visits(before.king, before.post.in_transit, move.to)
+    or visits(after.king, after.post.in_transit, move.to)
 }
 
 spec fn is_averted(move: Move, before: Game, after: Game) -> Bool {
   before.is_blow(move) and not after.is_blow(move)
-}
-
-// The soonest move that's aimed at the king's square, or at any on his route.
-fn first_near_miss(game: Game) -> Move? {
-  route = game.route()
-  game.army.coming_moves().first_where(move => {
-    move.to == game.king or route.any(waypoint => waypoint.square == move.to)
-  })
 }
 
 pub fn Journal.tick(edit self) {

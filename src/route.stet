@@ -1,6 +1,6 @@
 // Where letters take the king.
 import ./board { Square }
-import ./post { Letter }
+import ./post { Letter, is_in_delivery_order }
 
 // A letter, and where the king stands once he has carried it out.
 pub data Waypoint { letter: Letter, square: Square }
@@ -15,6 +15,11 @@ pub spec fn is_route(waypoints: [Waypoint], start: Square, letters: [Letter]) ->
   waypoints.size == letters.size and every index, waypoint in waypoints {
     waypoint.letter == letters[index] and waypoint.square == walk(start, letters[..index + 1])
   }
+}
+
+// Whether the king is on this square at the start, or after any of the letters.
+pub spec fn visits(start: Square, letters: [Letter], square: Square) -> Bool {
+  square == start or any index in 0..letters.size { square == walk(start, letters[..index + 1]) }
 }
 
 pub fn plot(start: Square, letters: [Letter]) -> List<Waypoint> {
@@ -42,6 +47,21 @@ pub fn destination(start: Square, letters: [Letter]) -> Square {
 // Where the letters will have taken the king by this tick.
 pub spec fn forecast(start: Square, letters: [Letter], tick: Int) -> Square {
   walk(start, letters.filter(letter => letter.arrival <= tick))
+}
+
+pub proof fn forecast_is_visited(start: Square, letters: [Letter], tick: Int) {
+  require is_in_delivery_order(letters)
+
+  claim visits(start, letters, forecast(start, letters, tick))
+
+  count = letters.find_where(letter => letter.arrival > tick) else letters.size
+  filter_all(letters[..count], letter => letter.arrival <= tick)
+  filter_none(letters[count..], letter => letter.arrival <= tick)
+  filter_join(letters[..count], letters[count..], letter => letter.arrival <= tick)
+  prove letters.filter(letter => letter.arrival <= tick) == letters[..count]
+  prove if count > 0 {
+    forecast(start, letters, tick) == walk(start, letters[..(count - 1) + 1])
+  }
 }
 
 pub proof fn forecast_survives_delivery(
