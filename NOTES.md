@@ -30,4 +30,5 @@
   1. The soonest move that the order saves the king from.
   2. The soonest that would catch him, with this order in the post.
   3. The soonest aimed at his square or his route, either as the route was or as this order leaves it.
+- If its danger would catch him with the order, and wouldn't have without it, the replay's caption begins "It led him into". For any other danger, it begins "Against".
 - Each new game uses the next seed. The best time is kept until the program ends, and nothing is saved.

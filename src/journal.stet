@@ -12,6 +12,7 @@ pub data Order {
   letter: Letter,
   mailed_at: Tick,
   danger: Move?,
+  led_into_danger: Bool,  // the danger would catch him with this order, and wouldn't have without
   outcome: Outcome,
   reached: Square? = none,  // where it took the king, once it has arrived
 }
@@ -82,6 +83,7 @@ pub fn Journal.mail(edit self, direction: Direction, service: Service) {
     letter,
     mailed_at: @game.now(),
     danger,
+    led_into_danger: danger is some(move) and @game.is_blow(move) and not before.is_blow(move),
     outcome: if is_too_late { :too_late } else { :open },
   })
 }

@@ -70,21 +70,35 @@ fn falls_to(move: Move, take game: Game) -> Bool {
   game.fatal_move == some(move)
 }
 
-test "a king's last order shows the move that kills him, or a blow that it averted" (seed: Int) {
+// Plays a game of random orders. `check` gets each one, and the game just before and after it.
+fn for_each_random_order(seed: Int, check: fn(Order, Game, Game)) {
   var journal = Journal.new(seed), rng = random.stream(seed, 1)
   while not journal.game.is_over() {
     for _ in 0..rng.below(3) {
       before = copy journal.game
       is_express = before.stamps > 0 and rng.chance(0.1)
       journal.mail(Direction.all[rng.below(8)], if is_express { :express } else { :ordinary })
-
-      // Each order is judged as if it were the last, by playing on without any more.
-      moves = before.army.coming_moves()
-      fatal = moves.first_where(move => falls_to(move, journal.game)) else continue
-      expect journal.orders.last()?.danger is some(danger)
-        and (danger == fatal or (before.is_blow(danger) and not journal.game.is_blow(danger)))
+      check(journal.orders[journal.orders.size - 1], before, journal.game)
     }
 
     journal.tick()
   }
+}
+
+test "a king's last order shows the move that kills him, or a blow that it averted" (seed: Int) {
+  for_each_random_order(seed, (order, before, after) => {
+    fatal = before.army.coming_moves().first_where(move => falls_to(move, after)) else return
+    expect order.danger is some(danger)
+      and (danger == fatal or (before.is_blow(danger) and not after.is_blow(danger)))
+  })
+}
+
+test "an order is blamed for a fall that it brings on, but not for one that was coming" (
+  seed: Int,
+) {
+  for_each_random_order(seed, (order, before, after) => {
+    danger = order.danger else return
+    if falls_to(danger, after) and before.next_blow() is none { expect order.led_into_danger }
+    if falls_to(danger, before) or not after.is_blow(danger) { expect not order.led_into_danger }
+  })
 }

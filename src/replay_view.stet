@@ -95,8 +95,9 @@ fn caption(replay: Replay) {
   )
 
   move = order.danger else return ui.label("Nothing was aimed at him or his route.")
+  relation = if order.led_into_danger { "It led him into" } else { "Against" }
   ui.label(
-    "Against the {move.piece}'s {move.from}-{move.to}, due at tick {move.due}: {outcome_text(order.outcome)}.",
+    "{relation} the {move.piece}'s {move.from}-{move.to}, due at tick {move.due}: {outcome_text(order.outcome)}.",
     style: outcome_style(order.outcome),
   )
 }

@@ -9,6 +9,17 @@ fn watching_replay(keys: Str, at_tick: Int) -> Player {
   player
 }
 
+// Goes through the orders from the start, and expects each one's caption.
+fn expect_captions(edit player: Player, captions: [Str]) {
+  player.press("\x1b[H")
+  for index, expected in captions {
+    player.press("\x1b[B")
+    expect player.sees("> #{index + 1} ") and player.sees(expected)
+  }
+}
+
+const no_threat = "Nothing was aimed at him or his route."
+
 test "the replay starts by itself, and shows an order beside its danger" {
   var player = watching_replay("s", at_tick: 13)
   expect player.sees("Tick 0") and player.sees("#1 ↓ ♜ e7-e4 dodged")
@@ -28,6 +39,12 @@ test "an order that walks him under a blow is shown beside it" {
   var player = watching_replay("www", at_tick: 2)
   expect player.sees("#1 ↑ no threat") and player.sees("#2 ↑ no threat")
   expect player.sees("#3 ↑ ♜ h7-e7 struck him")
+  expect_captions(edit player, [
+    no_threat,
+    no_threat,
+    "It led him into the rook's h7-e7, due at tick 10: struck him.",
+  ])
+
   player.press("\x1b[F")
   expect player.sees("Tick 10 ")
 }
@@ -35,6 +52,11 @@ test "an order that walks him under a blow is shown beside it" {
 test "a blow that an order brings on comes before one that he had already escaped" {
   var player = watching_replay("xe", at_tick: 15)
   expect player.sees("#1 ↓ ♜ e7-e4 dodged") and player.sees("#2 ↗ ♝ h6-f4 struck him")
+  expect_captions(edit player, [
+    "Against the rook's e7-e4, due at tick 19: dodged.",
+    "It led him into the bishop's h6-f4, due at tick 21: struck him.",
+  ])
+
   player.press("\x1b[F")
   expect player.sees("Tick 21 ")
 }
@@ -47,23 +69,43 @@ test "an order that walks him under a blow keeps it, though the next one saves h
   player.press("x")
   player.wait_for("Replay")
   expect player.sees("#3 ↑ ♜ h7-e7 dodged") and player.sees("#4 ↓ ♜ h7-e7 dodged")
+  expect_captions(edit player, [
+    no_threat,
+    no_threat,
+    "It led him into the rook's h7-e7, due at tick 10: dodged.",
+    "Against the rook's h7-e7, due at tick 10: dodged.",
+  ])
 }
 
 test "an express letter answers for the route that it shifts" {
   var player = watching_replay("wwW", at_tick: 2)
   expect player.sees("#1 ↑ no threat") and player.sees("#2 ↑ no threat")
   expect player.sees("#3 ↑ ▣ ♜ h7-e7 struck him")
+  expect_captions(edit player, [
+    no_threat,
+    no_threat,
+    "It led him into the rook's h7-e7, due at tick 10: struck him.",
+  ])
 }
 
 test "an order that takes him to a square just after a blow has dodged it, and isn't too late" {
   var player = watching_replay("www", at_tick: 7)
   expect player.sees("#1 ↑ no threat") and player.sees("#2 ↑ no threat")
   expect player.sees("#3 ↑ ♜ h7-e7 dodged")
+  expect_captions(edit player, [
+    no_threat,
+    no_threat,
+    "Against the rook's h7-e7, due at tick 10: dodged.",
+  ])
 }
 
 test "an order that trades one blow for another is shown beside the one that it saves him from" {
   var player = watching_replay("da", at_tick: 15)
   expect player.sees("#1 → ♜ e7-e4 struck him") and player.sees("#2 ← ♝ h6-f4 game ended")
+  expect_captions(edit player, [
+    "Against the rook's e7-e4, due at tick 19: struck him.",
+    "Against the bishop's h6-f4, due at tick 21: game ended.",
+  ])
 }
 
 test "the list scrolls to every order" {
