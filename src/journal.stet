@@ -36,42 +36,8 @@ pub fn Journal.mail(edit self, direction: Direction, service: Service) {
 
   claim if succeeds { @orders.size == old @orders.size + 1 }
   claim every index, order in old @orders { @orders[index] == order }
-
-  // A danger is never made up.
-  claim if succeeds and @orders.last()?.danger is some(danger) {
-    @game.army.coming_moves().has(danger) and concerns(danger, old @game, @game)
-  }
-
-  // There's a danger if anything is aimed at him or his route. Only a blow hides a sooner move.
   claim if succeeds {
-    every move in @game.army.coming_moves() {
-      if concerns(move, old @game, @game) {
-        @orders.last()?.danger is some(danger)
-          and (danger.due <= move.due or (old @game).is_blow(danger) or @game.is_blow(danger))
-      }
-    }
-  }
-
-  // An order that saves him is shown beside the soonest blow that it saves him from.
-  claim if succeeds {
-    every move in @game.army.coming_moves() {
-      if is_averted(move, old @game, @game) {
-        @orders.last()?.danger is some(danger)
-          and is_averted(danger, old @game, @game)
-          and danger.due <= move.due
-      }
-    }
-  }
-
-  // Only a blow that it saves him from can hide the soonest one that it leaves him under.
-  claim if succeeds {
-    every move in @game.army.coming_moves() {
-      if @game.is_blow(move) {
-        @orders.last()?.danger is some(danger)
-          and (is_averted(danger, old @game, @game)
-            or (@game.is_blow(danger) and danger.due <= move.due))
-      }
-    }
+    @orders.last() is some(order) and is_right_danger(order.danger, old @game, @game)
   }
 
   before = copy @game
@@ -90,12 +56,53 @@ pub fn Journal.mail(edit self, direction: Direction, service: Service) {
 
 // Takes the game just before an order was mailed, and just after.
 fn find_danger(before: Game, after: Game) -> Move? {
+  claim is_right_danger(result, before, after)
+
   moves = after.army.coming_moves()
   threats = moves.filter(move => before.is_on_route(move.to) or after.is_on_route(move.to))
+  prove every j in 0..threats.size {
+    every i in 0..j { threats[i].due <= threats[j].due }
+  }
+
+  prove every move in moves {
+    if concerns(move, before, after) { threats.has(move) }
+  }
+
+  prove every move in moves {
+    if before.is_blow(move) or after.is_blow(move) { threats.has(move) }
+  }
 
   threats.first_where(move => before.is_blow(move) and not after.is_blow(move))
     else threats.first_where(move => after.is_blow(move))
     else threats.first()
+}
+
+spec fn is_right_danger(danger: Move?, before: Game, after: Game) -> Bool {
+  moves = after.army.coming_moves()
+
+  // There's no threat only if nothing is aimed at him or his route.
+  shown = danger else return every move in moves { not concerns(move, before, after) }
+
+  moves.has(shown)
+    and concerns(shown, before, after)
+    // An order that saves him is shown beside the soonest blow that it saves him from.
+    and (every move in moves {
+      if is_averted(move, before, after) {
+        is_averted(shown, before, after) and shown.due <= move.due
+      }
+    })
+    // Only such a blow can hide the soonest one that it leaves him under.
+    and (every move in moves {
+      if after.is_blow(move) {
+        is_averted(shown, before, after) or (after.is_blow(shown) and shown.due <= move.due)
+      }
+    })
+    // Only a blow can hide a sooner move that's aimed at him or his route.
+    and (every move in moves {
+      if concerns(move, before, after) {
+        shown.due <= move.due or before.is_blow(shown) or after.is_blow(shown)
+      }
+    })
 }
 
 spec fn concerns(move: Move, before: Game, after: Game) -> Bool {
