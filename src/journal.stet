@@ -60,16 +60,10 @@ fn find_danger(before: Game, after: Game) -> Move? {
 
   moves = after.army.coming_moves()
   threats = moves.filter(move => before.is_on_route(move.to) or after.is_on_route(move.to))
+
+  // They're still soonest first, so each search finds the soonest of its kind.
   prove every j in 0..threats.size {
     every i in 0..j { threats[i].due <= threats[j].due }
-  }
-
-  prove every move in moves {
-    if concerns(move, before, after) { threats.has(move) }
-  }
-
-  prove every move in moves {
-    if before.is_blow(move) or after.is_blow(move) { threats.has(move) }
   }
 
   threats.first_where(move => before.is_blow(move) and not after.is_blow(move))

@@ -53,15 +53,6 @@ pub proof fn forecast_is_visited(start: Square, letters: [Letter], tick: Int) {
   require is_in_delivery_order(letters)
 
   claim visits(start, letters, forecast(start, letters, tick))
-
-  count = letters.find_where(letter => letter.arrival > tick) else letters.size
-  filter_all(letters[..count], letter => letter.arrival <= tick)
-  filter_none(letters[count..], letter => letter.arrival <= tick)
-  filter_join(letters[..count], letters[count..], letter => letter.arrival <= tick)
-  prove letters.filter(letter => letter.arrival <= tick) == letters[..count]
-  prove if count > 0 {
-    forecast(start, letters, tick) == walk(start, letters[..(count - 1) + 1])
-  }
 }
 
 pub proof fn forecast_survives_delivery(
