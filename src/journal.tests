@@ -64,6 +64,14 @@ test "fleeing a second blow can bring him back under the first" {
   expect journal.outcomes() == [:struck, :open]
 }
 
+test "a move that's aimed at the old route is the danger of a letter that shifts it" {
+  var journal = idle_until(7)
+  for _ in 0..3 { journal.mail(:north, :ordinary) }
+  journal.mail(:west, :express)
+  expect not journal.game.is_on_route(at("e7"))
+  expect journal.orders[3].danger == move_of(:rook, "h7-e7", 10)
+}
+
 // Lets a game run with nothing more mailed, and says whether the king falls to this move.
 fn falls_to(move: Move, take game: Game) -> Bool {
   while not game.is_over() and game.now() < move.due { game.tick() }
