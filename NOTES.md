@@ -1,9 +1,7 @@
 # Notes
 
 ## Open questions
-- **What if the king steps into a rook's or a bishop's path after it has announced its move?** Jumping him isn't legal, and stopping short to take him isn't what it announced. So the move is called off, and only landing squares are deadly.
-- **What if an order sends the king onto an enemy?** Every letter has to be carried out, so he captures it, even if it's defended.
-- **What if an order points off the board?** It's mailed all the same, since an express letter may yet change where it starts from. If it still points off the board when it arrives, it's used up and the king stays put.
+None.
 
 ## Rules that must always hold
 1. Every letter that I mail is carried out exactly once, on its arrival tick, unless the king has fallen by then.
@@ -19,6 +17,9 @@
 ## Other rules
 - The board is 8 by 8, and the king starts on e4 with two stamps. Any number of letters may be mailed in one tick. He then takes all of those steps on one tick, capturing and collecting along the way.
 - Check means nothing. The king falls only when an enemy lands on him.
+- If the king stands in a rook's or a bishop's path when its move is due, the move is called off. Only landing squares are deadly.
+- The king captures any enemy that he steps on, even if it's defended.
+- An order that points off the board is mailed all the same, since an express letter may yet change where it starts from. If it still points off the board when it arrives, it's used up and the king stays put.
 - A stamp is dropped every 16 ticks, at least two steps from the king, unless two already lie on the board. Enemies leave stamps alone.
 - With no stamp, an express letter isn't mailed at all. It doesn't fall back to the ordinary post.
 - A wave lasts 48 ticks. The first has three enemies, and each later one has one more, up to twelve. A missing enemy joins every fourth tick, unannounced, on the edge and at least three steps from the king.
@@ -30,5 +31,6 @@
   1. The soonest move that the order saves the king from.
   2. The soonest that would catch him, with this order in the post.
   3. The soonest aimed at his square or his route, either as the route was or as this order leaves it.
-- If its danger would catch him with the order, and wouldn't have without it, the replay's caption begins "It led him into". For any other danger, it begins "Against".
+- A move "would catch him" just when the game marks it HITS HIM. Each move is judged by itself, even if a sooner one would catch him first.
+- If an order's danger would catch him with that order, and wouldn't have without it, the replay's caption begins "It led him into". For any other danger, it begins "Against".
 - Each new game uses the next seed. The best time is kept until the program ends, and nothing is saved.
