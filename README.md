@@ -1,6 +1,6 @@
 # The King by Post
 
-A terminal game. Enemy rooks, bishops and knights are closing in on your king, and you can only reach him by post. Each key mails a one-step order, which arrives four ticks (two seconds) later. An express letter arrives on the next tick, so it can overtake the others, but it costs a stamp. Collect stamps and survive. When he falls, a replay shows each order beside the danger that it was meant to avoid.
+A terminal game. Enemy rooks, bishops and knights are closing in on your king, and you can only reach him by post. Each key mails a one-step order, which arrives four ticks (two seconds) later. An express letter arrives on the next tick, so it can overtake the others, but it costs a stamp. Collect stamps and survive. When he falls, a replay shows each order beside the danger that it was meant to avoid, or that it led him into.
 
     stet build
     tmp/main
@@ -25,11 +25,13 @@ In the replay, Space pauses, ← and → step, ↑ and ↓ go from order to orde
 - A move is legal when it's announced, and is made only if it's still legal. That rests on the definitions of a step, of each piece's moves and of the squares that they pass over, which are only tested.
 - An express letter costs one stamp, and is refused just when there's none. An ordinary letter is free, and is never refused.
 - The record for the replay has one entry for each letter, in mailing order.
+- An entry's danger is a move that had been announced when the order was mailed, and it never changes. It has none just if nothing was aimed at the king or his route, either as the route was or as the order left it.
+- That danger is the soonest move that the order saves him from, or else the soonest that would catch him, or else the soonest aimed at him or either route. Whether a move would catch him is taken from the game's warning, which is only tested.
 
 ## What's only tested
 - The keys, the clock and all drawing, including that of the route.
 - The enemy's tactics, where stamps fall, and that the king picks up the ones that he crosses.
 - The warning that a move will hit the king.
-- That the replay matches the game, and which danger and outcome it gives each order.
+- That the replay matches the game and shows what the record holds, each order's outcome, and whether it says that the order led him into its danger.
 
 src/referee.tests also plays whole games against a separate, plain version of the rules.
