@@ -63,11 +63,13 @@ pub fn Game.king_at(self, tick: Tick) -> Square {
   destination(@king, @post.in_transit.filter(letter => letter.arrival <= tick))
 }
 
-// The square that he's on counts too.
-pub fn Game.is_on_route(self, square: Square) -> Bool {
-  claim result == visits(@king, @post.in_transit, square)
+// The square that he's on, and then each one on his route.
+pub fn Game.squares_ahead(self) -> List<Square> {
+  claim every square: Square {
+    result.has(square) == visits(@king, @post.in_transit, square)
+  }
 
-  square == @king or @route().any(waypoint => waypoint.square == square)
+  [@king] + @route().map(waypoint => waypoint.square)
 }
 
 // Whether this move would land on the king, if nothing more were mailed.

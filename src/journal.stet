@@ -58,8 +58,8 @@ pub fn Journal.mail(edit self, direction: Direction, service: Service) {
 fn find_danger(before: Game, after: Game) -> Move? {
   claim is_right_danger(result, before, after)
 
-  moves = after.army.coming_moves()
-  threats = moves.filter(move => before.is_on_route(move.to) or after.is_on_route(move.to))
+  squares = before.squares_ahead() + after.squares_ahead()
+  threats = after.army.coming_moves().filter(move => squares.has(move.to))
 
   // They're still soonest first, so each search finds the soonest of its kind.
   prove every j in 0..threats.size {

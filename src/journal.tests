@@ -68,7 +68,7 @@ test "a move that's aimed at the old route is the danger of a letter that shifts
   var journal = idle_until(7)
   for _ in 0..3 { journal.mail(:north, :ordinary) }
   journal.mail(:west, :express)
-  expect not journal.game.is_on_route(at("e7"))
+  expect not journal.game.squares_ahead().has(at("e7"))
   expect journal.orders[3].danger == move_of(:rook, "h7-e7", 10)
 }
 
