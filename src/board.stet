@@ -38,9 +38,29 @@ pub table Direction | files: Int | ranks: Int {
   north_west        | -1         | 1
 }
 
+// Whether `to` is this many squares from `from` in a straight line. The claims below judge the
+// code's geometry by this, so it mustn't read Direction's columns or call that code.
+spec fn lies_along(from: Square, direction: Direction, distance: Int, to: Square) -> Bool {
+  (right, up) = (to.file - from.file, to.rank - from.rank)
+  match direction {
+    :north => right == 0 and up == distance
+    :north_east => right == distance and up == distance
+    :east => right == distance and up == 0
+    :south_east => right == distance and up == -distance
+    :south => right == 0 and up == -distance
+    :south_west => right == -distance and up == -distance
+    :west => right == -distance and up == 0
+    :north_west => right == -distance and up == distance
+  }
+}
+
 // A step that would leave the board goes nowhere.
 pub fn Square.step(self, direction: Direction) -> Square {
   claim @steps_to(result) <= 1
+  claim result == self or lies_along(self, direction, 1, result)
+  claim every next: Square {
+    if lies_along(self, direction, 1, next) { result == next }
+  }
 
   file = Coordinate.of(@file + direction.files) else return self
   rank = Coordinate.of(@rank + direction.ranks) else return self
@@ -62,6 +82,29 @@ pub fn Piece.reaches(self, from: Square, to: Square) -> Bool {
   }
 }
 
+// A rook slides along a file or a rank, and a bishop along a diagonal. A knight jumps to the
+// squares within two steps that neither of them could reach, as the Laws of Chess put it.
+pub proof fn pieces_move_as_in_chess(from: Square, to: Square) {
+  claim Piece.rook.reaches(from, to) == is_straight(from, to)
+  claim Piece.bishop.reaches(from, to) == is_diagonal(from, to)
+  claim Piece.knight.reaches(from, to)
+    == (from.steps_to(to) == 2 and not is_straight(from, to) and not is_diagonal(from, to))
+}
+
+spec fn is_straight(from: Square, to: Square) -> Bool {
+  any way in [Direction.north, :east, :south, :west] { is_slide(from, way, to) }
+}
+
+spec fn is_diagonal(from: Square, to: Square) -> Bool {
+  any way in [Direction.north_east, :south_east, :south_west, :north_west] {
+    is_slide(from, way, to)
+  }
+}
+
+spec fn is_slide(from: Square, way: Direction, to: Square) -> Bool {
+  from != to and lies_along(from, way, from.steps_to(to), to)
+}
+
 // Whether a piece slides over this square on its way. A knight's jump passes over none.
 pub fn Square.is_between(self, from: Square, to: Square) -> Bool {
   is_in_box = min(from.file, to.file) <= @file <= max(from.file, to.file)
@@ -71,4 +114,10 @@ pub fn Square.is_between(self, from: Square, to: Square) -> Bool {
 
 fn are_in_line(piece: Piece, a: Square, b: Square, c: Square) -> Bool {
   piece.reaches(a, b) and piece.reaches(b, c) and piece.reaches(a, c)
+}
+
+// A square is passed over just if a slide gets to it, and then goes on the same way to its end.
+pub proof fn only_a_slide_passes_over(square: Square, from: Square, to: Square) {
+  claim square.is_between(from, to)
+    == any way in Direction.all { is_slide(from, way, square) and is_slide(square, way, to) }
 }
