@@ -84,7 +84,8 @@ pub fn Army.announce(edit self, index: Size, move: Move, king: Square) {
 // Removes the enemy on this square, and with it the move that it announced.
 pub fn Army.capture(edit self, square: Square) -> Enemy? {
   claim not @occupies(square)
-  claim every enemy in @enemies { (old @enemies).has(enemy) }
+  claim @enemies == (old @enemies).filter(enemy => enemy.square != square)
+  claim result == (old @enemies).first_where(enemy => enemy.square == square)
 
   index = try @enemies.find_where(enemy => enemy.square == square)
   @enemies.remove(index)
@@ -93,8 +94,10 @@ pub fn Army.capture(edit self, square: Square) -> Enemy? {
 // Plays the moves that are due, and returns those that were made.
 pub fn Army.march(edit self, now: Tick, king: Square) -> List<Move> {
   claim @enemies.size == old @enemies.size
-  claim every index, enemy in @enemies { has_kept_its_word((old @enemies)[index], enemy, now) }
+  claim has_marched(old @enemies, @enemies, now, king)
+  claim lists_moves_made(result, old @enemies, @enemies)
   claim every move in result { move.due == now and is_announced(move, old @enemies) }
+  claim every index, enemy in @enemies { has_kept_its_word((old @enemies)[index], enemy, now) }
 
   var made = List<Move>()
   for index in 0..@enemies.size {
@@ -106,6 +109,29 @@ pub fn Army.march(edit self, now: Tick, king: Square) -> List<Move> {
 
 pub spec fn is_announced(move: Move, enemies: [Enemy]) -> Bool {
   any enemy in enemies { enemy.announced == some(move) }
+}
+
+// Each enemy makes its move just if that's due, and is legal when its turn comes. By then, those
+// ahead of it in the list have moved. `after` may end with a recruit, of which this says nothing.
+pub spec fn has_marched(before: [Enemy], after: [Enemy], now: Tick, king: Square) -> Bool {
+  after.size >= before.size and every index, enemy in before {
+    after[index].piece == enemy.piece
+      and after[index].square
+        == square_after_turn(enemy, after[..index] + before[index..], now, king)
+  }
+}
+
+spec fn square_after_turn(enemy: Enemy, enemies: [Enemy], now: Tick, king: Square) -> Square {
+  move = enemy.announced else return enemy.square
+  if move.due == now and is_legal(move, enemies, king) { move.to } else { enemy.square }
+}
+
+pub spec fn lists_moves_made(moves: [Move], before: [Enemy], after: [Enemy]) -> Bool {
+  after.size >= before.size
+    and (every move in moves { is_announced(move, before) })
+    and every index, enemy in before {
+      if enemy.announced is some(move) { moves.has(move) == (after[index].square == move.to) }
+    }
 }
 
 // Until its move is due, an enemy doesn't change. Then it's where it said, or else where it was.
