@@ -85,7 +85,9 @@ pub fn Army.announce(edit self, index: Size, move: Move, king: Square) {
 pub fn Army.capture(edit self, square: Square) -> Enemy? {
   claim not @occupies(square)
   claim @enemies == (old @enemies).filter(enemy => enemy.square != square)
-  claim result == (old @enemies).first_where(enemy => enemy.square == square)
+  claim every enemy: Enemy {
+    (result == some(enemy)) == ((old @enemies).has(enemy) and enemy.square == square)
+  }
 
   index = try @enemies.find_where(enemy => enemy.square == square)
   @enemies.remove(index)

@@ -1,6 +1,8 @@
 // One game. Only two things change it: the adviser mails a letter, or the clock ticks.
+part proofs/game
+
 import random
-import ./army { Army, Enemy, Move, is_announced }
+import ./army { Army, Enemy, Move, has_kept_its_word, has_marched, is_announced, lists_moves_made }
 import ./board { Direction, Square, all_squares }
 import ./post { Letter, Post, Service, Tick }
 import ./route {
@@ -35,9 +37,20 @@ pub type Game {
   pub readonly fatal_move: Move? = none,
   rng: random.Rng,
 }
+  // The game is over just if an enemy stands on the king.
+  claim (@fatal_move is not none) == @army.occupies(@king)
+  // No announcement is overdue.
+  claim every enemy in @army.enemies {
+    if enemy.announced is some(move) { move.due > @post.now }
+  }
+  // Stamps lie apart, and never under the king.
+  claim every stamp in @loose_stamps { stamp != @king and @loose_stamps.count_of(stamp) == 1 }
 
 // The same seed and the same letters give the same game.
 pub fn Game.new(seed: Int) -> Game {
+  claim result.now() == 0 and result.post.mailed_count == 0 and not result.is_over()
+  claim every enemy in result.army.enemies { enemy.announced is none }
+
   var game = Game { rng: random.new(seed) }
   game.set_the_stage()
   game
@@ -100,12 +113,14 @@ pub fn Game.mail(edit self, direction: Direction, service: Service) -> Letter {
     @post.in_transit.has(result)
       and @post.in_transit.size == old @post.in_transit.size + 1
       and result.direction == direction
+      and result.service == service
       and result.arrival == @now() + service.delay
       and @stamps == old @stamps - if service is :express { 1 } else { 0 }
   }
 
   claim every letter in old @post.in_transit { @post.in_transit.has(letter) }
   claim @now() == old @now() and @king == old @king and @army == old @army and not @is_over()
+  claim @loose_stamps == old @loose_stamps
 
   if service is :express { @stamps = Size.of(@stamps - 1) else fail NoStamps {} }
   @post.mail(direction, service)
@@ -116,12 +131,36 @@ pub fn Game.tick(edit self) {
   require not @is_over()
 
   // The king takes one step for each letter that's due, in order, and no other.
+  spec arriving = (old @post.in_transit).filter(letter => letter.arrival <= old @post.now + 1)
   claim @now() == old @now() + 1
+  claim @news.delivered == arriving
   claim @news.delivered + @post.in_transit == old @post.in_transit
   claim every letter in @news.delivered { letter.arrival == @now() }
   claim @king == walk(old @king, @news.delivered)
 
+  // He gains just the stamps that he steps on. The others stay, and now and then one is added.
+  spec stamps_left = uncollected(old @loose_stamps, old @king, arriving)
   claim @stamps == old @stamps + @news.stamps_collected
+  claim @news.stamps_collected == old @loose_stamps.size - stamps_left.size
+  claim has_only_dropped(stamps_left, @loose_stamps, @now())
+
+  // He captures just the enemies that he steps on. The others stay, and only a recruit is added.
+  spec survivors = uncaptured(old @army.enemies, old @king, arriving)
+  claim every enemy: Enemy {
+    @news.captured.has(enemy) == ((old @army.enemies).has(enemy) and not survivors.has(enemy))
+  }
+
+  claim @army.enemies.size == survivors.size + if @news.recruit is none { 0 } else { 1 }
+  claim if @news.recruit is some(recruit) {
+    @army.enemies.last() == recruit and is_fair_recruit(recruit, @king)
+  }
+
+  // A move is made just if it's due and still legal. Until it's due, its announcement stands.
+  claim has_marched(survivors, @army.enemies, @now(), @king)
+  claim lists_moves_made(@news.moves_made, survivors, @army.enemies)
+  claim every index, enemy in survivors {
+    if enemy.announced is some(move) and move.due != @now() { @army.enemies[index] == enemy }
+  }
 
   // He's where the route said, and the rest of it stands, whatever the enemies did.
   claim @king == forecast(old @king, old @post.in_transit, @now()) by {
@@ -151,17 +190,41 @@ pub fn Game.tick(edit self) {
     @news.recruit == some(enemy) or is_accounted_for(enemy, old @army.enemies, @now())
   }
 
-  letters = @post.advance()
-  @news = News { delivered: letters }
-  @carry_out(letters)
-  @news.moves_made = @army.march(@now(), @king)
+  @news = carry_out(@post.advance(), edit @king, edit @army, edit @loose_stamps)
+  @stamps += @news.stamps_collected
+  spec unmoved = @army
+  @news.moves_made = @army.march(@post.now, @king)
   @fatal_move = @news.moves_made.first_where(move => move.to == @king)
+  spec marched = @army.enemies
   if not @is_over() { @set_the_stage() }
+  proof staging_keeps_the_march(unmoved, marched, self)
+}
+
+spec fn uncaptured(enemies: [Enemy], start: Square, letters: [Letter]) -> [Enemy] {
+  opaque
+
+  claim every enemy in result {
+    enemies.has(enemy) and not visits(start, letters, enemy.square)
+  }
+
+  enemies.filter(enemy => not visits(start, letters, enemy.square))
+}
+
+spec fn uncollected(stamps: [Square], start: Square, letters: [Letter]) -> [Square] {
+  stamps.filter(stamp => not visits(start, letters, stamp))
+}
+
+spec fn has_only_dropped(before: [Square], after: [Square], now: Tick) -> Bool {
+  before.is_prefix_of(after) and after.size <= before.size + if now % 16 == 0 { 1 } else { 0 }
 }
 
 spec fn gives_notice(enemy: Enemy, now: Tick) -> Bool {
   move = enemy.announced else return true
   move.due >= now + 3
+}
+
+spec fn is_fair_recruit(recruit: Enemy, king: Square) -> Bool {
+  recruit.announced is none and recruit.square.is_on_edge() and recruit.square.steps_to(king) >= 3
 }
 
 spec fn is_accounted_for(enemy: Enemy, earlier: [Enemy], now: Tick) -> Bool {
@@ -172,32 +235,67 @@ spec fn is_accounted_for(enemy: Enemy, earlier: [Enemy], now: Tick) -> Bool {
   }
 }
 
-fn Game.carry_out(edit self, letters: [Letter]) {
-  claim @king == walk(old @king, letters)
-  claim @stamps - @news.stamps_collected == old @stamps - old @news.stamps_collected
-  claim every enemy in @army.enemies { (old @army.enemies).has(enemy) }
+// This isn't a method, since Game's claims don't hold again until the enemies have moved too.
+fn carry_out(
+  letters: [Letter],
+  edit king: Square,
+  edit army: Army,
+  edit loose_stamps: List<Square>,
+) -> News {
+  proved require not army.occupies(king) and not loose_stamps.has(king)
 
-  for letter in letters {
-    @king = @king.step(letter.direction)
-    if @army.capture(@king) is some(enemy) { @news.captured.push(enemy) }
-    @collect_stamp()
+  claim king == walk(old king, letters) and result.delivered == letters
+  claim result.recruit is none
+  claim not army.occupies(king) and not loose_stamps.has(king)
+  claim army.enemies == uncaptured(old army.enemies, old king, letters)
+  claim every enemy: Enemy {
+    result.captured.has(enemy) == ((old army.enemies).has(enemy) and not army.enemies.has(enemy))
   }
-}
 
-fn Game.collect_stamp(edit self) {
-  claim @stamps + @loose_stamps.size == old @stamps + old @loose_stamps.size
+  claim loose_stamps == uncollected(old loose_stamps, old king, letters)
+  claim result.stamps_collected == old loose_stamps.size - loose_stamps.size
 
-  index = @loose_stamps.find(@king) else return
-  @loose_stamps.remove(index)
-  @stamps += 1
-  @news.stamps_collected += 1
+  stamps_before = loose_stamps.size
+  var news = News { delivered: letters }
+  for index, letter in letters {
+    spec done = letters[..index]
+
+    invariant king == walk(old king, done)
+    invariant army.enemies == uncaptured(old army.enemies, old king, done)
+    invariant every enemy: Enemy {
+      news.captured.has(enemy) == ((old army.enemies).has(enemy) and not army.enemies.has(enemy))
+    }
+
+    invariant loose_stamps == uncollected(old loose_stamps, old king, done)
+
+    proof one_more_capture(old army.enemies, old king, letters, index)
+    proof one_more_collection(old loose_stamps, old king, letters, index)
+    king = king.step(letter.direction)
+    if army.capture(king) is some(enemy) { news.captured.push(enemy) }
+    loose_stamps.retain(stamp => stamp != king)
+  }
+
+  news.stamps_collected = stamps_before - loose_stamps.size
+  news
 }
 
 // A recruit joins last, so it has announced nothing until the next tick.
 fn Game.set_the_stage(edit self) {
+  proved require not @is_over()
+
+  claim is_staged(old @army.enemies, @army.enemies, @news.recruit, @now())
+  claim if @news.recruit is some(recruit) { is_fair_recruit(recruit, @king) }
+  claim has_only_dropped(old @loose_stamps, @loose_stamps, @now())
+
   @announce_moves()
   @enlist_recruit()
   @drop_stamp()
+}
+
+spec fn is_staged(before: [Enemy], after: [Enemy], recruit: Enemy?, now: Tick) -> Bool {
+  after.size == before.size + (if recruit is none { 0 } else { 1 })
+    and has_only_announced(before, after[..before.size], now)
+    and if recruit is some(enemy) { after[before.size] == enemy and enemy.announced is none }
 }
 
 // The enemy reads the post, and aims at where the letters mailed so far will have put the king.

@@ -61,6 +61,7 @@ pub fn Post.mail(edit self, direction: Direction, service: Service) -> Letter {
 // Moves on to the next tick, and returns the letters that arrive on it.
 pub fn Post.advance(edit self) -> List<Letter> {
   claim @now == old @now + 1 and @mailed_count == old @mailed_count
+  claim result == (old @in_transit).filter(letter => letter.arrival <= @now)
   claim result + @in_transit == old @in_transit
   claim @delivered == old @delivered + result
   claim every letter in result { letter.arrival == @now }
