@@ -37,6 +37,24 @@ pub spec fn is_legal(move: Move, enemies: [Enemy], king: Square) -> Bool {
     }
 }
 
+pub spec fn is_in_the_way(square: Square, move: Move) -> Bool {
+  square == move.to or square.is_between(move.from, move.to)
+}
+
+// Nobody stands in the way of an announced move, or is going to land there.
+pub spec fn keep_clear(enemies: [Enemy]) -> Bool {
+  every mover in enemies {
+    every other in enemies { lets_pass(other, mover) }
+  }
+}
+
+pub spec fn lets_pass(other: Enemy, mover: Enemy) -> Bool {
+  move = mover.announced else return true
+  if is_in_the_way(other.square, move) { return false }
+  landing = other.announced?.to else return true
+  other == mover or not is_in_the_way(landing, move)
+}
+
 pub fn Army.new() -> Army { Army {} }
 
 pub fn Army.occupies(self, square: Square) -> Bool { @enemies.any(enemy => enemy.square == square) }
@@ -78,7 +96,23 @@ pub fn Army.announce(edit self, index: Size, move: Move, king: Square) {
   proved require @enemies[index] == Enemy { piece: move.piece, square: move.from, announced: none }
   proved require is_legal(move, @enemies, king)
 
+  claim @enemies == (old @enemies).with_item_at(index, announcer(move))
+  claim if keep_clear(old @enemies) and fits_in(move, old @enemies) { keep_clear(@enemies) }
+
   @enemies[index].announced = move
+}
+
+spec fn announcer(move: Move) -> Enemy {
+  Enemy { piece: move.piece, square: move.from, announced: move }
+}
+
+// This move doesn't land in the way of any that's announced, and none lands in its way.
+pub spec fn fits_in(move: Move, enemies: [Enemy]) -> Bool {
+  every enemy in enemies {
+    if enemy.announced is some(other) {
+      not is_in_the_way(move.to, other) and not is_in_the_way(other.to, move)
+    }
+  }
 }
 
 // Removes the enemy on this square, and with it the move that it announced.
@@ -100,6 +134,16 @@ pub fn Army.march(edit self, now: Tick, king: Square) -> List<Move> {
   claim lists_moves_made(result, old @enemies, @enemies)
   claim every move in result { move.due == now and is_announced(move, old @enemies) }
   claim every index, enemy in @enemies { has_kept_its_word((old @enemies)[index], enemy, now) }
+
+  // If they keep clear of each other, only the king can spoil a move.
+  claim if keep_clear(old @enemies) { keep_clear(@enemies) }
+  claim if keep_clear(old @enemies) {
+    every enemy in old @enemies {
+      if enemy.announced is some(move) and move.due == now {
+        result.has(move) or king.is_between(move.from, move.to)
+      }
+    }
+  }
 
   var made = List<Move>()
   for index in 0..@enemies.size {
@@ -158,6 +202,8 @@ fn Army.take_turn(edit self, index: Size, now: Tick, king: Square) -> Move? {
   } else {
     result is none and @enemies[index].square == (old @enemies)[index].square
   }
+
+  claim if keep_clear(old @enemies) { keep_clear(@enemies) }
 
   move = try @enemies[index].announced
   if move.due != now { return none }

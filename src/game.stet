@@ -2,7 +2,9 @@
 part proofs/game
 
 import random
-import ./army { Army, Enemy, Move, has_kept_its_word, has_marched, is_announced, lists_moves_made }
+import ./army {
+  Army, Enemy, Move, has_kept_its_word, has_marched, is_announced, keep_clear, lists_moves_made,
+}
 import ./board { Direction, Square, all_squares }
 import ./post { Letter, Post, Service, Tick }
 import ./route {
@@ -43,6 +45,8 @@ pub type Game {
   claim every enemy in @army.enemies {
     if enemy.announced is some(move) { move.due > @post.now }
   }
+  // Only the king can spoil an announced move, which the warning of a blow relies on.
+  claim keep_clear(@army.enemies)
   // Stamps lie apart, and never under the king.
   claim every stamp in @loose_stamps { stamp != @king and @loose_stamps.count_of(stamp) == 1 }
 

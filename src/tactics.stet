@@ -1,6 +1,6 @@
 // The enemy's general, who decides when pieces join and where they go. The army enforces the rules.
 import random { Rng }
-import ./army { Army, Enemy, Move, is_legal }
+import ./army { Army, Enemy, Move, fits_in, is_in_the_way, is_legal }
 import ./board { Piece, Square, all_squares }
 import ./post { Tick }
 
@@ -55,7 +55,9 @@ pub fn choose_move(
   edit rng: Rng,
 ) -> Move? {
   claim if result is some(move) {
-    move == enemy.move_to(move.to, due) and is_legal(move, army.enemies, king)
+    move == enemy.move_to(move.to, due)
+      and is_legal(move, army.enemies, king)
+      and fits_in(move, army.enemies)
   }
 
   var squares = all_squares.filter(to => {
@@ -71,6 +73,10 @@ pub fn choose_move(
 
 // These two keep friends out of each other's way, so that only the king can spoil a move.
 fn is_spoken_for(army: Army, square: Square) -> Bool {
+  claim result == any enemy in army.enemies {
+    enemy.announced is some(move) and is_in_the_way(square, move)
+  }
+
   army.coming_moves().any(move => square == move.to or square.is_between(move.from, move.to))
 }
 
