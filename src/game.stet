@@ -9,7 +9,7 @@ import ./board { Direction, Square, all_squares }
 import ./post { Letter, Post, Service, Tick }
 import ./route {
   Waypoint, destination, forecast, forecast_is_visited, forecast_survives_delivery, is_route, plot,
-  visits, walk,
+  steps_on_by, steps_survive_delivery, visits, walk,
 }
 import ./tactics { Wave }
 
@@ -91,6 +91,7 @@ pub fn Game.squares_ahead(self) -> List<Square> {
 
 // Whether this move would land on the king, if nothing more were mailed.
 pub fn Game.is_blow(self, move: Move) -> Bool {
+  claim result == would_catch(move, @king, @post.in_transit)
   claim if result { visits(@king, @post.in_transit, move.to) } by {
     forecast_is_visited(@king, @post.in_transit, move.due)
   }
@@ -102,7 +103,29 @@ pub fn Game.is_blow(self, move: Move) -> Bool {
   @king_at(move.due) == move.to and not is_attacker_taken
 }
 
-pub fn Game.next_blow(self) -> Move? { @army.coming_moves().first_where(move => @is_blow(move)) }
+spec fn would_catch(move: Move, king: Square, letters: [Letter]) -> Bool {
+  opaque
+  forecast(king, letters, move.due) == move.to
+    and not steps_on_by(king, letters, move.from, move.due)
+}
+
+// Whether the screen lists this move, and marks it HITS HIM.
+pub spec fn Game.warns_of(self, move: Move) -> Bool {
+  is_announced(move, @army.enemies) and would_catch(move, @king, @post.in_transit)
+}
+
+pub fn Game.next_blow(self) -> Move? {
+  // It's the soonest, and an express letter would still be in time for it.
+  claim if result is some(blow) {
+    @warns_of(blow) and @now() + Service.express.delay <= blow.due
+  }
+
+  claim every move: Move {
+    if @warns_of(move) { result is some(blow) and blow.due <= move.due }
+  }
+
+  @army.coming_moves().first_where(move => @is_blow(move))
+}
 
 pub fn Game.can_arrive_by(self, service: Service, tick: Tick) -> Bool {
   @now() + service.delay <= tick
@@ -166,6 +189,13 @@ pub fn Game.tick(edit self) {
     if enemy.announced is some(move) and move.due != @now() { @army.enemies[index] == enemy }
   }
 
+  // Only the king can spoil a move, by standing in its path.
+  claim every enemy in survivors {
+    if enemy.announced is some(move) and move.due == @now() {
+      @news.moves_made.has(move) == not @king.is_between(move.from, move.to)
+    }
+  }
+
   // He's where the route said, and the rest of it stands, whatever the enemies did.
   claim @king == forecast(old @king, old @post.in_transit, @now()) by {
     forecast_survives_delivery(old @king, @news.delivered, @post.in_transit, @now())
@@ -182,6 +212,14 @@ pub fn Game.tick(edit self) {
   // He only falls to a move that was announced, for this square and this tick.
   claim if @fatal_move is some(move) {
     is_announced(move, old @army.enemies) and move.to == @king and move.due == @now()
+  }
+
+  // He falls just to a move that was marked HITS HIM. No tick adds that mark to a move that's
+  // still to come, or takes it away.
+  claim every move: Move {
+    if is_announced(move, old @army.enemies) { (old self).warns_of(move) == @bears_out(move) }
+  } by {
+    warning_is_borne_out(old self, self, move)
   }
 
   // A new announcement leaves at least three ticks, where an express letter takes one.
@@ -202,6 +240,10 @@ pub fn Game.tick(edit self) {
   spec marched = @army.enemies
   if not @is_over() { @set_the_stage() }
   proof staging_keeps_the_march(unmoved, marched, self)
+}
+
+spec fn Game.bears_out(self, blow: Move) -> Bool {
+  if blow.due == @now() { @fatal_move == some(blow) } else { @warns_of(blow) }
 }
 
 spec fn uncaptured(enemies: [Enemy], start: Square, letters: [Letter]) -> [Enemy] {

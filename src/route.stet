@@ -49,6 +49,13 @@ pub spec fn forecast(start: Square, letters: [Letter], tick: Int) -> Square {
   walk(start, letters.filter(letter => letter.arrival <= tick))
 }
 
+// Whether one of the letters will have taken the king onto this square by this tick.
+pub spec fn steps_on_by(start: Square, letters: [Letter], square: Square, tick: Int) -> Bool {
+  any index, letter in letters {
+    letter.arrival <= tick and square == walk(start, letters[..index + 1])
+  }
+}
+
 pub proof fn forecast_is_visited(start: Square, letters: [Letter], tick: Int) {
   require is_in_delivery_order(letters)
 
@@ -66,6 +73,33 @@ pub proof fn forecast_survives_delivery(
   claim forecast(walk(start, delivered), rest, tick) == forecast(start, delivered + rest, tick)
 
   walk_in_two_legs(start, delivered, rest.filter(letter => letter.arrival <= tick))
+}
+
+pub proof fn steps_survive_delivery(
+  start: Square,
+  delivered: [Letter],
+  rest: [Letter],
+  square: Square,
+  tick: Int,
+) {
+  require square != start and every letter in delivered { letter.arrival <= tick }
+
+  claim steps_on_by(start, delivered + rest, square, tick)
+    == (visits(start, delivered, square) or steps_on_by(walk(start, delivered), rest, square, tick))
+
+  letters = delivered + rest
+  prove every index, letter in delivered {
+    letters[index] == letter
+      and walk(start, letters[..index + 1]) == walk(start, delivered[..index + 1])
+  }
+
+  prove every index, letter in rest {
+    letters[delivered.size + index] == letter
+      and walk(start, letters[..delivered.size + index + 1])
+        == walk(walk(start, delivered), rest[..index + 1])
+  } by {
+    walk_in_two_legs(start, delivered, rest[..index + 1])
+  }
 }
 
 proof fn walk_in_two_legs(start: Square, first: [Letter], second: [Letter]) {

@@ -61,3 +61,67 @@ proof fn staging_keeps_the_march(survivors: Army, marched: [Enemy], game: Game) 
     after[index].piece == enemy.piece and after[index].square == enemy.square
   }
 }
+
+// What a tick does, as far as the warnings depend on it.
+spec fn is_next_tick(before: Game, after: Game) -> Bool {
+  (delivered, now) = (after.news.delivered, after.now())
+  survivors = uncaptured(before.army.enemies, before.king, delivered)
+  not before.is_over()
+    and now == before.now() + 1
+    and delivered + after.post.in_transit == before.post.in_transit
+    and (every letter in delivered { letter.arrival == now })
+    and after.king == walk(before.king, delivered)
+    and (every enemy in after.army.enemies {
+      enemy.announced is none or is_accounted_for(enemy, survivors, now)
+    })
+    and (every enemy in survivors {
+      if enemy.announced is some(move) {
+        if move.due == now {
+          move.to != after.king or after.is_over()
+        } else {
+          after.army.enemies.has(enemy)
+        }
+      }
+    })
+    and if after.fatal_move is some(move) {
+      is_announced(move, survivors) and move.to == after.king
+    }
+}
+
+proof fn warning_is_borne_out(before: Game, after: Game, move: Move) {
+  require is_next_tick(before, after) and is_announced(move, before.army.enemies)
+
+  claim before.warns_of(move) == after.bears_out(move)
+
+  enemy = Enemy { piece: move.piece, square: move.from, announced: move }
+  prove before.army.enemies.has(enemy)
+  (delivered, rest) = (after.news.delivered, after.post.in_transit)
+  survivors = uncaptured(before.army.enemies, before.king, delivered)
+  forecast_survives_delivery(before.king, delivered, rest, move.due)
+  steps_survive_delivery(before.king, delivered, rest, move.from, move.due)
+  prove before.warns_of(move) == (survivors.has(enemy) and would_catch(move, after.king, rest))
+  if move.due == after.now() {
+    prove rest.filter(letter => letter.arrival <= move.due) == []
+    prove would_catch(move, after.king, rest) == (after.king == move.to)
+  } else {
+    // Nobody can take over a captured enemy's move, since nobody was aiming at its square.
+    prove is_announced(move, after.army.enemies) == survivors.has(enemy)
+  }
+}
+
+// Lets a game run, with nothing more mailed, for as long as a move stays announced. Nothing calls
+// this: it's here for its claims, which carry those of one tick over any number of them.
+pub fn Game.wait_out(edit self, move: Move) {
+  proved require is_announced(move, @army.enemies) and not @is_over()
+
+  claim if @fatal_move == some(move) { (old self).warns_of(move) }
+  claim if (old self).warns_of(move) {
+    @fatal_move is some(fatal) and (fatal == move or fatal.due < move.due)
+  }
+
+  while not @is_over() and @army.coming_moves().has(move) {
+    invariant @now() <= move.due and (old self).warns_of(move) == @bears_out(move)
+
+    @tick()
+  }
+}
