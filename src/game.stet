@@ -139,6 +139,7 @@ pub fn Game.mail(edit self, direction: Direction, service: Service) -> Letter {
   claim if succeeds {
     @post.in_transit.has(result)
       and @post.in_transit.size == old @post.in_transit.size + 1
+      and result.number == old @post.mailed_count + 1
       and result.direction == direction
       and result.service == service
       and result.arrival == @now() + service.delay

@@ -25,6 +25,14 @@ pub type Journal {
   // Every letter that was mailed has its entry, in mailing order.
   claim @orders.size == @game.post.mailed_count
   claim every index, order in @orders { order.letter.number == index + 1 }
+  // An entry holds the letter that's in the post, and the tick that it was mailed on.
+  claim every letter in @game.post.in_transit {
+    @orders.get(letter.number - 1)?.letter == some(letter)
+  }
+  claim every order in @orders {
+    order.mailed_at <= @game.now()
+      and order.letter.arrival == order.mailed_at + order.letter.service.delay
+  }
 
 pub fn Journal.new(seed: Int) -> Journal {
   game = Game.new(seed)
@@ -33,6 +41,13 @@ pub fn Journal.new(seed: Int) -> Journal {
 
 pub fn Journal.mail(edit self, direction: Direction, service: Service) {
   require not @game.is_over()
+
+  claim fails == (service is :express and old @game.stamps == 0)
+  claim if fails {
+    identical(self, old self)
+  } else {
+    has_mailed(old self, self, direction, service)
+  }
 
   claim if succeeds { @orders.size == old @orders.size + 1 }
   claim every index, order in old @orders { @orders[index] == order }
@@ -52,6 +67,23 @@ pub fn Journal.mail(edit self, direction: Direction, service: Service) {
     led_into_danger: danger is some(move) and @game.is_blow(move) and not before.is_blow(move),
     outcome: if is_too_late { :too_late } else { :open },
   })
+}
+
+// Just one letter has been mailed, paid for and entered, and it's this one.
+pub spec fn has_mailed(
+  before: Journal,
+  after: Journal,
+  direction: Direction,
+  service: Service,
+) -> Bool {
+  order = after.orders.last() else return false
+  after.orders == before.orders + [order]
+    and order.letter.direction == direction
+    and order.letter.service == service
+    and order.mailed_at == before.game.now()
+    and after.game.post.in_transit.has(order.letter)
+    and after.game.post.in_transit.size == before.game.post.in_transit.size + 1
+    and after.game.stamps == before.game.stamps - if service is :express { 1 } else { 0 }
 }
 
 // Takes the game just before an order was mailed, and just after.
@@ -111,9 +143,11 @@ spec fn is_averted(move: Move, before: Game, after: Game) -> Bool {
 pub fn Journal.tick(edit self) {
   require not @game.is_over()
 
-  // An order's danger is settled when it's mailed.
+  // An order's letter and danger are settled when it's mailed.
   claim @orders.size == old @orders.size
-  claim every index, order in @orders { order.danger == (old @orders)[index].danger }
+  claim every index, order in @orders {
+    order == Order { ..(old @orders)[index], outcome: order.outcome, reached: order.reached }
+  }
 
   start = @game.king
   @game.tick()

@@ -51,6 +51,7 @@ pub fn Post.mail(edit self, direction: Direction, service: Service) -> Letter {
   // The letter joins the others, and none of them is changed.
   claim @in_transit.has(result) and @in_transit.size == old @in_transit.size + 1
   claim every letter in old @in_transit { @in_transit.has(letter) }
+  claim every letter in @in_transit { letter == result or (old @in_transit).has(letter) }
 
   letter = Letter { number: @mailed_count + 1, direction, service, arrival: @now + service.delay }
   @in_transit.insert(count_arriving_by(@in_transit, letter.arrival), letter)
