@@ -160,7 +160,7 @@ pub fn Game.tick(edit self) {
 
   // The king takes one step for each letter that's due, in order, and no other.
   spec arriving = (old @post.in_transit).filter(letter => letter.arrival <= old @post.now + 1)
-  claim @now() == old @now() + 1
+  claim @now() == old @now() + 1 and @post.mailed_count == old @post.mailed_count
   claim @news.delivered == arriving
   claim @news.delivered + @post.in_transit == old @post.in_transit
   claim every letter in @news.delivered { letter.arrival == @now() }

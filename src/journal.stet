@@ -1,7 +1,7 @@
 // A game and its record: every order, the danger that it answered, and what came of it.
 import ./army { Move }
 import ./board { Direction, Square }
-import ./game { Game }
+import ./game { Game, NoStamps }
 import ./post { Letter, Service, Tick }
 import ./route { plot, visits }
 
@@ -21,6 +21,8 @@ pub type Journal {
   pub readonly opening: Game,
   pub readonly game: Game,
   pub readonly orders: List<Order> = [],
+  // the opening, and the game after each order or tick
+  pub readonly history: ProofOnly<List<Game>>,
 }
   // Every letter that was mailed has its entry, in mailing order.
   claim @orders.size == @game.post.mailed_count
@@ -33,10 +35,44 @@ pub type Journal {
     order.mailed_at <= @game.now()
       and order.letter.arrival == order.mailed_at + order.letter.service.delay
   }
+  // The history runs from the opening to the present, and the entries are enough to retrace it.
+  claim @history.size == @game.now() + @orders.size + 1
+  claim identical(@history.first(), some(@opening)) and identical(@history.last(), some(@game))
+  claim every steps, past in @history {
+    past.now() + past.post.mailed_count == steps and past.post.mailed_count <= @orders.size
+  }
+  claim every steps in 1..@history.size { leads_to(@history[steps - 1], @history[steps], @orders) }
+  // Each order has a step of its own.
+  claim every order in @orders {
+    @history.get(order.mailed_at + order.letter.number) is some(past)
+      and past.now() == order.mailed_at
+  }
+
+// The next step is the next order, if that was mailed on this tick, and otherwise it's a tick.
+pub spec fn leads_to(before: Game, after: Game, orders: [Order]) -> Bool {
+  if orders.get(before.post.mailed_count) is some(order) and order.mailed_at == before.now() {
+    identical(after_mailing(before, order.letter.direction, order.letter.service), some(after))
+  } else {
+    identical(after_tick(before), some(after))
+  }
+}
+
+// These two are for claims, which can't call a method that edits.
+fn after_mailing(take game: Game, direction: Direction, service: Service) -> Game? {
+  if game.is_over() { return none }
+  _ = game.mail(direction, service) catch NoStamps(_) { return none }
+  game
+}
+
+fn after_tick(take game: Game) -> Game? {
+  if game.is_over() { return none }
+  game.tick()
+  game
+}
 
 pub fn Journal.new(seed: Int) -> Journal {
   game = Game.new(seed)
-  Journal { opening: game, game }
+  Journal { opening: game, game, history: proof_only([game]) }
 }
 
 pub fn Journal.mail(edit self, direction: Direction, service: Service) {
@@ -49,6 +85,7 @@ pub fn Journal.mail(edit self, direction: Direction, service: Service) {
     has_mailed(old self, self, direction, service)
   }
 
+  claim if succeeds { identical(@history, old @history + [@game]) }
   claim if succeeds { @orders.size == old @orders.size + 1 }
   claim every index, order in old @orders { @orders[index] == order }
   claim if succeeds {
@@ -57,6 +94,7 @@ pub fn Journal.mail(edit self, direction: Direction, service: Service) {
 
   before = copy @game
   letter = @game.mail(direction, service)
+  @history = proof_only(@history + [@game])
 
   danger = find_danger(before, @game)
   is_too_late = danger is some(move) and letter.arrival > move.due and @game.is_blow(move)
@@ -143,6 +181,8 @@ spec fn is_averted(move: Move, before: Game, after: Game) -> Bool {
 pub fn Journal.tick(edit self) {
   require not @game.is_over()
 
+  claim identical(@history, old @history + [@game])
+
   // An order's letter and danger are settled when it's mailed.
   claim @orders.size == old @orders.size
   claim every index, order in @orders {
@@ -151,6 +191,7 @@ pub fn Journal.tick(edit self) {
 
   start = @game.king
   @game.tick()
+  @history = proof_only(@history + [@game])
   for waypoint in plot(start, @game.news.delivered) {
     @orders[waypoint.letter.number - 1].reached = waypoint.square
   }

@@ -8,8 +8,15 @@ pub type Replay {
   pub readonly game: Game,  // as it stood at this step
   pub readonly is_playing: Bool = true,
 }
+  // It always shows the game that was played, just as that stood after as many steps.
+  claim identical(@journal.history.get(@game.now() + @game.post.mailed_count), some(@game))
+  claim every method { identical(@journal, old @journal) }
 
-pub fn Replay.new(take journal: Journal) -> Replay { Replay { game: journal.opening, journal } }
+pub fn Replay.new(take journal: Journal) -> Replay {
+  claim identical(result.journal, journal) and result.position() == 0
+
+  Replay { game: journal.opening, journal }
+}
 
 fn steps_taken(game: Game) -> Size { game.now() + game.post.mailed_count }
 
@@ -31,6 +38,8 @@ pub fn Replay.is_at_order(self) -> Bool {
 
 // Takes the next step, and stops playing at the end.
 pub fn Replay.advance(edit self) {
+  claim @position() == min(old @position() + 1, @length())
+
   if @next_order() is some(next) and next.mailed_at == @game.now() {
     _ = @game.mail(next.letter.direction, next.letter.service) catch _ {
       panic("the same letter had a stamp in the game")
@@ -52,6 +61,8 @@ pub fn Replay.toggle_playing(edit self) {
 pub fn Replay.seek(edit self, position: Size) {
   require position <= @length()
 
+  claim @position() == position
+
   if position < @position() { @game = @journal.opening }
   while @position() < position { @advance() }
   @is_playing = false
@@ -66,4 +77,11 @@ pub fn Replay.to_previous_order(edit self) {
   @seek(previous.map(position_of) else 0)
 }
 
-pub fn Replay.to_next_order(edit self) { @seek(@next_order().map(position_of) else @length()) }
+pub fn Replay.to_next_order(edit self) {
+  // No order is skipped, and each is shown on the tick that it was mailed.
+  claim if @journal.orders.get(old @game.post.mailed_count) is some(next) {
+    @current_order() == some(next) and @game.now() == next.mailed_at and @is_at_order()
+  }
+
+  @seek(@next_order().map(position_of) else @length())
+}
