@@ -1,9 +1,9 @@
 // A game and its record: every order, the danger that it answered, and what came of it.
-import ./army { Move }
+import ./army { Move, is_announced }
 import ./board { Direction, Square }
 import ./game { Game, NoStamps }
 import ./post { Letter, Service, Tick }
-import ./route { plot, visits }
+import ./route { plot, visits, walk }
 
 // What became of an order's danger. It's `open` until the move is made or called off.
 pub type Outcome = open | dodged | blocked | attacker_taken | too_late | struck
@@ -34,6 +34,20 @@ pub type Journal {
   claim every order in @orders {
     order.mailed_at <= @game.now()
       and order.letter.arrival == order.mailed_at + order.letter.service.delay
+  }
+  // It says where the letter took the king, just if that's no longer in the post.
+  claim every order in @orders {
+    if order.reached is none {
+      @game.post.in_transit.has(order.letter)
+    } else {
+      order.letter.arrival <= @game.now()
+    }
+  }
+  // An outcome is only left open while its move is still to come.
+  claim every order in @orders {
+    if order.outcome is :open and order.danger is some(move) {
+      is_announced(move, @game.army.enemies)
+    }
   }
   // The history runs from the opening to the present, and the entries are enough to retrace it.
   claim @history.size == @game.now() + @orders.size + 1
@@ -90,6 +104,10 @@ pub fn Journal.mail(edit self, direction: Direction, service: Service) {
   claim every index, order in old @orders { @orders[index] == order }
   claim if succeeds {
     @orders.last() is some(order) and is_right_danger(order.danger, old @game, @game)
+  }
+
+  claim if succeeds {
+    @orders.last() is some(order) and is_fairly_judged(order, old @game, @game)
   }
 
   before = copy @game
@@ -169,6 +187,15 @@ spec fn is_right_danger(danger: Move?, before: Game, after: Game) -> Bool {
     })
 }
 
+// An order is blamed just for a blow that it brought on, and is too late just for one that it
+// can't beat.
+spec fn is_fairly_judged(order: Order, before: Game, after: Game) -> Bool {
+  move = order.danger else return not order.led_into_danger
+  order.led_into_danger == (after.warns_of(move) and not before.warns_of(move))
+    and order.outcome
+      == if after.warns_of(move) and order.letter.arrival > move.due { :too_late } else { :open }
+}
+
 spec fn concerns(move: Move, before: Game, after: Game) -> Bool {
   visits(before.king, before.post.in_transit, move.to)
     or visits(after.king, after.post.in_transit, move.to)
@@ -189,15 +216,72 @@ pub fn Journal.tick(edit self) {
     order == Order { ..(old @orders)[index], outcome: order.outcome, reached: order.reached }
   }
 
+  // An outcome says what happened on the board, and once it's settled, it stays.
+  claim every index, order in old @orders {
+    @orders[index].outcome
+      == if order.outcome is :open and order.danger is some(move) {
+        fate_on_the_board(move, old @game.king, @game)
+      } else {
+        order.outcome
+      }
+  }
+
+  // Each letter that arrives is entered with the square that it took him to.
+  claim every index, letter in @game.news.delivered {
+    @orders.get(letter.number - 1)?.reached
+      == some(walk(old @game.king, @game.news.delivered[..index + 1]))
+  }
+
+  claim every index, order in old @orders {
+    order.letter.arrival == @game.now() or @orders[index].reached == order.reached
+  }
+
   start = @game.king
   @game.tick()
   @history = proof_only(@history + [@game])
-  for waypoint in plot(start, @game.news.delivered) {
-    @orders[waypoint.letter.number - 1].reached = waypoint.square
+  note_arrivals(edit @orders, start, @game.news.delivered)
+  settle_outcomes(edit @orders, @game)
+  prove every move: Move {
+    if is_announced(move, old @game.army.enemies) {
+      fate(move, @game) == fate_on_the_board(move, start, @game)
+    }
+  } by {
+    prove @game.news.captured.any(enemy => enemy.announced == some(move))
+      == visits(start, @game.news.delivered, move.from)
+  }
+}
+
+fn note_arrivals(edit orders: [Order], start: Square, letters: [Letter]) {
+  proved require every j in 0..letters.size {
+    every i in 0..j { letters[i].number != letters[j].number }
   }
 
-  for edit order in @orders {
-    if order.outcome is :open and order.danger is some(move) { order.outcome = fate(move, @game) }
+  claim every index, order in old orders {
+    orders[index] == Order { ..order, reached: orders[index].reached }
+      and (orders[index] == order or any letter in letters { letter.number == index + 1 })
+  }
+
+  claim every index, letter in letters {
+    orders.get(letter.number - 1)?.reached == some(walk(start, letters[..index + 1]))
+  }
+
+  for waypoint in plot(start, letters) {
+    orders[waypoint.letter.number - 1].reached = waypoint.square
+  }
+}
+
+fn settle_outcomes(edit orders: [Order], game: Game) {
+  claim every index, order in old orders {
+    orders[index]
+      == if order.outcome is :open and order.danger is some(move) {
+        Order { ..order, outcome: fate(move, game) }
+      } else {
+        order
+      }
+  }
+
+  for edit order in orders {
+    if order.outcome is :open and order.danger is some(move) { order.outcome = fate(move, game) }
   }
 }
 
@@ -207,4 +291,12 @@ fn fate(move: Move, game: Game) -> Outcome {
   if game.news.moves_made.has(move) { return :dodged }
   if game.news.captured.any(enemy => enemy.announced == some(move)) { return :attacker_taken }
   if move.due == game.now() { :blocked } else { :open }
+}
+
+// The same, judged by where the king went from `start`, and not by the news of the enemies.
+spec fn fate_on_the_board(move: Move, start: Square, game: Game) -> Outcome {
+  if visits(start, game.news.delivered, move.from) { return :attacker_taken }
+  if game.now() < move.due { return :open }
+  if game.king == move.to { return :struck }
+  if game.king.is_between(move.from, move.to) { :blocked } else { :dodged }
 }
