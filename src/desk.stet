@@ -1,7 +1,7 @@
 // The adviser's desk: a game in progress, and what the player has been told about it.
 import ./board { Direction, Piece }
 import ./game { Game, NoStamps }
-import ./journal { Journal }
+import ./journal { Journal, has_mailed }
 import ./post { Service, Tick }
 
 const remark_ticks = 6
@@ -15,6 +15,10 @@ pub type Desk {
   pub readonly is_paused: Bool = false,
   last_remark: (Remark, Tick)? = none,
 }
+  // Space never promises a stamp that isn't there.
+  claim if @is_stamp_ready { @journal.game.stamps > 0 }
+  claim every method except [mail, tick] { identical(@journal, old @journal) }
+  claim every method except [mail, toggle_stamp] { @is_stamp_ready == old @is_stamp_ready }
 
 pub fn Desk.new(seed: Int) -> Desk { Desk { journal: Journal.new(seed) } }
 
@@ -28,11 +32,29 @@ pub fn Desk.remark(self) -> Remark? {
 pub fn Desk.toggle_pause(edit self) { @is_paused = not @is_paused }
 
 pub fn Desk.toggle_stamp(edit self) {
+  claim @is_stamp_ready == (@game().stamps > 0 and not old @is_stamp_ready)
+
   if @game().stamps == 0 { return @say(:no_stamps) }
   @is_stamp_ready = not @is_stamp_ready
 }
 
 pub fn Desk.mail(edit self, direction: Direction, service: Service) {
+  proved require not @is_paused
+
+  // Only a letter that's asked for as express, with no stamp, isn't mailed.
+  claim if service is :express and old @game().stamps == 0 {
+    identical(@journal, old @journal) and @remark() == some(:no_stamps)
+  } else {
+    has_mailed(
+      old @journal,
+      @journal,
+      direction,
+      if old @is_stamp_ready { :express } else { service },
+    )
+  }
+
+  claim not @is_stamp_ready
+
   @journal.mail(direction, if @is_stamp_ready { :express } else { service }) catch NoStamps(_) {
     return @say(:no_stamps)
   }
@@ -41,6 +63,10 @@ pub fn Desk.mail(edit self, direction: Direction, service: Service) {
 }
 
 pub fn Desk.tick(edit self) {
+  proved require not @is_paused
+
+  claim @game().now() == old @game().now() + 1 and @journal.orders.size == old @journal.orders.size
+
   wave = @game().wave()
   @journal.tick()
   if @game().news.stamps_collected > 0 { @say(:stamp_collected) }

@@ -1,5 +1,6 @@
 // The screen and the keys while a game is being played.
 import extra/term_ui as ui
+import extra/tui { Event }
 import ./board_view { Scale }
 import ./desk { Desk }
 import ./game { Game }
@@ -28,14 +29,22 @@ fn handle_events(edit desk: Desk) {
   if ui.is_pressed(:char('p')) or ui.is_pressed(:char('P')) { desk.toggle_pause() }
   if desk.is_paused { return }
 
-  ui.intercept_keys(event => {
-    (direction, service) = keys.order_for(event) else return false
-    desk.mail(direction, service)
-    true
-  })
-
+  ui.intercept_keys(event => mail_for_key(edit desk, event))
   if ui.is_pressed(:char(' ')) { desk.toggle_stamp() }
   if ui.every("tick", layout.tick_time) { desk.tick() }
+}
+
+// Returns false if this isn't a direction key.
+fn mail_for_key(edit desk: Desk, event: Event) -> Bool {
+  proved require not desk.is_paused
+
+  claim result == (keys.order_for(event) is not none)
+  claim Desk.mail.calls.size == if result { 1 } else { 0 }
+  claim before Desk.mail(_, way, post) { keys.order_for(event) == some((way, post)) }
+
+  (direction, service) = keys.order_for(event) else return false
+  desk.mail(direction, service)
+  true
 }
 
 fn letters_panel(game: Game) {

@@ -29,6 +29,23 @@ test "without a stamp, an express letter isn't mailed, and the screen says so" {
   expect player.sees("You have no stamps") and not player.sees("#3")
 }
 
+test "Space holds its stamp through ticks and a pause, until a letter or a second Space" {
+  (keys, letter) = each(("w", "#1 ↑ ▣ to e5 in 1"), (" w", "#1 ↑ to e5 in 4"))
+  var player = Player.in_game()
+  player.press(" ")
+  player.wait(2)
+  player.press("p p")
+  expect player.sees("The next letter goes by express.") and player.sees("Stamps 2")
+  player.press(keys)
+  expect player.sees(letter) and not player.sees("#2")
+}
+
+test "without a stamp, Space doesn't hold up the next letter" {
+  var player = Player.in_game()
+  player.press("WW a")
+  expect player.sees("#3 ← to d6 in 4")
+}
+
 test "the clock ticks twice a second" {
   var player = Player.in_game()
   player.press("w")
