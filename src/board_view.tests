@@ -35,6 +35,34 @@ test "a square that's visited twice says so" {
   expect marks(drawing(game, :small), at("e5")) == "♔↑4+"
 }
 
+test "a square that's visited twice shows the sooner visit" {
+  var game = Game.new(1)
+  _ = game.mail(:east, :ordinary)
+  _ = game.mail(:west, :ordinary)
+  _ = game.mail(:north, :express)
+  expect marks(drawing(game, :small), at("e5")) == "♔↑1+"
+}
+
+test "through a whole game, each piece and stamp is drawn on its square, and on no other" {
+  var game = Game.new(1)
+  while not game.is_over() {
+    if advise(game) is some((direction, service)) { _ = game.mail(direction, service) }
+    lines = drawing(game, :small)
+    for square in all_squares {
+      text = marks(lines, square)
+      standing = game.army.enemies.first_where(enemy => enemy.square == square)?.piece
+      for (piece, symbol) in [(Piece.rook, "♜"), (:bishop, "♝"), (:knight, "♞")] {
+        expect text.contains(symbol) == (standing == some(piece))
+      }
+
+      expect text.contains("♚") == (square == game.king)
+      expect text.contains("▣") == (game.loose_stamps.has(square) and standing is none)
+    }
+
+    game.tick()
+  }
+}
+
 test "through a whole game, nothing hides a blow's countdown or a step of the route" {
   scale = each(Scale.all)
   var game = Game.new(1)

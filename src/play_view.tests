@@ -1,3 +1,4 @@
+import ./adviser { advise }
 import ./player { Player }
 
 test "each direction key mails its step" {
@@ -75,4 +76,42 @@ test "a player who does nothing is warned twice, and then loses" {
   player.wait_for("Write to him!")
   player.wait_for("Only express is fast enough!")
   player.wait_for("The rook takes the king on e4. He survived for 0:09.")
+}
+
+// The rook announces e7-e4 at tick 12, for tick 19.
+test "a blow is marked on every tick until it lands, with advice that's just enough to dodge it" {
+  now = each(12..19)
+  var player = Player.in_game()
+  player.wait(now)
+  (advice, key) = if now <= 15 {
+    ("Write to him!", "s")
+  } else {
+    ("Only express is fast enough!", "S")
+  }
+
+  expect player.sees("♜ e7-e4 HITS HIM in {19 - now} ")
+  expect player.sees("The rook will catch him on e4. {advice}")
+
+  player.press(key)
+  expect player.sees("♜ e7-e4 in {19 - now} ") and not player.sees("will catch him on e4")
+  player.wait(19 - now)
+  expect player.sees("Tick 19") and not player.sees("takes the king")
+}
+
+test "on the smallest screen, the move that ends a long game was marked HITS HIM" {
+  var player = Player.at_title((80, 22), seed: each(0..3)), previous = ""
+  player.press("\r")
+  while not player.game().is_over() {
+    if advise(player.game()) is some((direction, service)) {
+      pad = if service is :express { "WEDCXZAQ" } else { "wedcxzaq" }
+      player.press("{Char(pad[Int(direction)])}")
+    }
+
+    previous = player.screen
+    player.wait(1)
+  }
+
+  expect player.game().wave() > 4
+  expect player.game().fatal_move is some(move)
+    and previous.contains("{move.from}-{move.to}  HITS HIM in 1")
 }

@@ -1,12 +1,13 @@
 // Runs the whole interface with no terminal.
 import extra/term_ui as ui
 import ./app { App }
+import ./game { Game }
 import ./view
 
 pub data Player { app: App, session: ui.Session, screen: Text = "" }
 
-pub fn Player.at_title(size: (Int, Int)) -> Player {
-  var player = Player { app: App.new(1), session: ui.Session.new(size) }
+pub fn Player.at_title(size: (Int, Int), seed: Int = 1) -> Player {
+  var player = Player { app: App.new(seed), session: ui.Session.new(size) }
   player.render()
   player
 }
@@ -15,6 +16,11 @@ pub fn Player.in_game() -> Player {
   var player = Player.at_title((80, 24))
   player.press("\r")
   player
+}
+
+pub fn Player.game(self) -> Game {
+  :playing(desk) = @app.screen else panic("no game is being played")
+  desk.game()
 }
 
 pub fn Player.render(edit self) {

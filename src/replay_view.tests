@@ -108,6 +108,23 @@ test "an order that trades one blow for another is shown beside the one that it 
   ])
 }
 
+test "a move that's blocked, or whose piece is taken, isn't called dodged" {
+  (keys, outcome) = each(("w", "blocked"), ("www", "attacker taken"))
+  var player = watching_replay(keys, at_tick: 15)
+  expect player.sees("#1 ↑ ♜ e7-e4 {outcome}")
+  expect_captions(edit player, ["Against the rook's e7-e4, due at tick 19: {outcome}."])
+}
+
+test "the replay lingers on an order, and hurries through the ticks" {
+  var player = watching_replay("s", at_tick: 13)
+  player.press("\x1b[B ")
+  for (delay, tick) in [(700ms, 13), (100ms, 14), (200ms, 15)] {
+    player.session.advance(delay)
+    player.render()
+    expect player.sees("Tick {tick} ")
+  }
+}
+
 test "the list scrolls to every order" {
   var player = watching_replay("ad".repeat(20), at_tick: 0)
   for number in 1..=40 {
