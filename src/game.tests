@@ -1,4 +1,6 @@
+import ./adviser { advise }
 import ./notation { army_announcing, at, move_of }
+import ./referee { refereed_tick }
 
 fn quiet_game() -> Game { Game { rng: random.new(0) } }
 
@@ -98,4 +100,24 @@ test "a move isn't a blow if the route captures the attacker first" {
   _ = game.mail(:north, :ordinary)
   _ = game.mail(:south, :ordinary)
   expect game.next_blow() is none
+}
+
+test "an enemy aims at where the letters in the post will have put the king" {
+  var game = quiet_game()
+  game.army.enlist(:rook, at("e8"))
+  _ = game.mail(:north, :ordinary)
+  game.tick()
+  expect game.next_blow() == move_of(:rook, "e8-e5", 10)
+}
+
+// The stamps make sure that he lives to meet a full army on the shortest notice.
+test "a king with endless stamps meets twelve enemies, and no rule is broken" {
+  var game = Game { ..Game.new(each(0..3)), stamps: 10_000 }, most_enemies = 0
+  while not game.is_over() and game.wave() <= 13 {
+    if advise(game) is some((direction, service)) { _ = game.mail(direction, service) }
+    refereed_tick(edit game)
+    most_enemies = max(most_enemies, game.army.enemies.size)
+  }
+
+  expect most_enemies == 12 and game.wave() == 14
 }

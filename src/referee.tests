@@ -22,7 +22,7 @@ fn is_chess_move(move: Move, friends: [Square], king: Square) -> Bool {
   if move.piece is :rook { across * up == 0 } else { across.abs() == up.abs() }
 }
 
-fn refereed_tick(edit game: Game) {
+pub fn refereed_tick(edit game: Game) {
   before = copy game
   game.tick()
 
@@ -53,6 +53,32 @@ fn refereed_tick(edit game: Game) {
   for move in game.army.coming_moves() {
     expect before.army.coming_moves().has(move) or move.due >= game.now() + 3
   }
+
+  if not game.is_over() {
+    expect_wave_kept_up(before, game, survivors.size)
+    expect_stamp_dropped(game, before.loose_stamps.count(stamp => not path.has(stamp)))
+  }
+}
+
+fn expect_wave_kept_up(before: Game, game: Game, survivors: Size) {
+  waves_past = game.now() / 48
+  is_one_missing = survivors < min(3 + waves_past, 12)
+  expect (game.news.recruit is not none) == (is_one_missing and game.now() % 4 == 0)
+
+  for move in game.army.coming_moves().filter(move => not before.army.coming_moves().has(move)) {
+    first_notice = match move.piece {
+      :rook => 9
+      :bishop => 8
+      :knight => 7
+    }
+
+    expect move.due == game.now() + max(first_notice - waves_past, 3)
+  }
+}
+
+fn expect_stamp_dropped(game: Game, left: Size) {
+  expect game.loose_stamps.size == left + if game.now() % 16 == 0 and left < 2 { 1 } else { 0 }
+  expect game.loose_stamps[left..].all(stamp => stamp.steps_to(game.king) >= 2)
 }
 
 test "a king who gets no letters is hunted down" {

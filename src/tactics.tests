@@ -45,6 +45,19 @@ test "the first wave is one piece of each kind, far from the king" (seed: Int, s
   expect army.enemies.map(enemy => enemy.piece) == [:rook, :bishop, :knight]
 }
 
+test "each wave has one more enemy, up to twelve" {
+  var army = Army.new(), rng = random.new(0), sizes = List<Int>()
+  for now in 0..48 * 12 {
+    if choose_recruit(army, now, king, edit rng) is some(recruit) {
+      army.enlist(recruit.piece, recruit.square)
+    }
+
+    if now % 48 == 47 { sizes.push(army.enemies.size) }
+  }
+
+  expect sizes == [3, 4, 5, 6, 7, 8, 9, 10, 11, 12, 12, 12]
+}
+
 test "an enemy doesn't land in a friend's path" {
   army = army_announcing([move_of(:rook, "a4-e4", 9)], king)
   expect chosen_square(Army.new(), :knight, "c2", "d4") == at("d4")
