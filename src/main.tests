@@ -2,6 +2,7 @@
 import sockets { FakeSignals }
 import system { FakeEnv, FakeLog, FakeStdin, FakeStdout }
 import unix { FakeTerminal }
+import extra/tui
 
 with Env = FakeEnv.new(),
   Log = FakeLog.new(),
@@ -17,6 +18,20 @@ test "Esc quits, and the terminal is put back" {
   Stdin.after(2s, "\x1b")
   expect main() == 0 and Terminal.mode is :normal
   expect Stdout.out.contains("In the post")
+}
+
+test "--seed chooses the game" {
+  run_as_written()
+  Env.arguments = ["--seed", "1"]
+  Stdin.after(1s, "\r")
+  Stdin.after(12s, "\x1b")
+  expect main() == 0
+
+  // Only the cells that change are sent, so play them on an emulator, until it leaves the screen.
+  var screen = tui.Pane.new(80, 24, 0)
+  _ = screen.push(Stdout.out.cut_bytes("\x1b[?1049l").0)
+  expect screen.frame(0).text().contains("The rook takes the king on e4. He survived for 0:09.")
+  expect Stdout.out.contains("h7-e7") and Stdout.out.contains("e7-e4")
 }
 
 test "Ctrl-C isn't a success" {
