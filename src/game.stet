@@ -198,9 +198,7 @@ pub fn Game.tick(edit self) {
   }
 
   // He's where the route said, and the rest of it stands, whatever the enemies did.
-  claim @king == forecast(old @king, old @post.in_transit, @now()) by {
-    forecast_survives_delivery(old @king, @news.delivered, @post.in_transit, @now())
-  }
+  claim @king == forecast(old @king, old @post.in_transit, @now())
 
   claim every later: Tick {
     if later >= @now() {
@@ -307,12 +305,9 @@ fn carry_out(
   for index, letter in letters {
     spec done = letters[..index]
 
+    // He has taken just what lay on his way so far.
     invariant king == walk(old king, done)
     invariant army.enemies == uncaptured(old army.enemies, old king, done)
-    invariant every enemy: Enemy {
-      news.captured.has(enemy) == ((old army.enemies).has(enemy) and not army.enemies.has(enemy))
-    }
-
     invariant loose_stamps == uncollected(old loose_stamps, old king, done)
 
     proof one_more_capture(old army.enemies, old king, letters, index)

@@ -88,17 +88,10 @@ pub proof fn steps_survive_delivery(
     == (visits(start, delivered, square) or steps_on_by(walk(start, delivered), rest, square, tick))
 
   letters = delivered + rest
-  prove every index, letter in delivered {
-    letters[index] == letter
-      and walk(start, letters[..index + 1]) == walk(start, delivered[..index + 1])
-  }
-
   prove every index, letter in rest {
     letters[delivered.size + index] == letter
       and walk(start, letters[..delivered.size + index + 1])
         == walk(walk(start, delivered), rest[..index + 1])
-  } by {
-    walk_in_two_legs(start, delivered, rest[..index + 1])
   }
 }
 

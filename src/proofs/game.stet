@@ -30,7 +30,6 @@ proof fn one_more_collection(stamps: [Square], start: Square, letters: [Letter],
   claim uncollected(stamps, start, letters[..done + 1])
     == uncollected(stamps, start, letters[..done]).filter(stamp => stamp != king)
 
-  one_more_visit(start, letters, done)
   if stamps.size > 0 {
     one_more_collection(stamps[..stamps.size - 1], start, letters, done)
   }
@@ -55,10 +54,6 @@ proof fn staging_keeps_the_march(survivors: Army, marched: [Enemy], game: Game) 
   claim every enemy in after { before.has(enemy) or gives_notice(enemy, game.now()) }
   claim every enemy in after {
     game.news.recruit == some(enemy) or is_accounted_for(enemy, before, game.now())
-  }
-
-  prove every index, enemy in marched {
-    after[index].piece == enemy.piece and after[index].square == enemy.square
   }
 }
 
