@@ -67,6 +67,16 @@ pub fn Square.step(self, direction: Direction) -> Square {
   Square { file, rank }
 }
 
+// The edge is where some step goes nowhere. `steps_to` counts the shortest walk, since no step
+// gains more than one, and some step does gain one until he's there.
+pub proof fn steps_measure_the_board(from: Square, to: Square) {
+  claim from.is_on_edge() == any way in Direction.all { from.step(way) == from }
+  claim from.steps_to(to) >= 0 and (from.steps_to(to) == 0) == (from == to)
+  claim every way: Direction { from.step(way).steps_to(to) >= from.steps_to(to) - 1 }
+  claim from == to
+    or any way in Direction.all { from.step(way).steps_to(to) == from.steps_to(to) - 1 }
+}
+
 pub type Piece = rook | bishop | knight
 
 // Whether the piece could make this move on an empty board.

@@ -3,7 +3,8 @@ part proofs/game
 
 import random
 import ./army {
-  Army, Enemy, Move, has_kept_its_word, has_marched, is_announced, keep_clear, lists_moves_made,
+  Army, Enemy, Move, has_kept_its_word, has_marched, is_announced, is_legal, keep_clear,
+  lists_moves_made,
 }
 import ./board { Direction, Square, all_squares }
 import ./post { Letter, Post, Service, Tick }
@@ -109,7 +110,7 @@ spec fn would_catch(move: Move, king: Square, letters: [Letter]) -> Bool {
     and not steps_on_by(king, letters, move.from, move.due)
 }
 
-// Whether the screen lists this move, and marks it HITS HIM.
+// Whether this move has been announced, and is one that the screen marks HITS HIM.
 pub spec fn Game.warns_of(self, move: Move) -> Bool {
   is_announced(move, @army.enemies) and would_catch(move, @king, @post.in_transit)
 }
@@ -226,6 +227,11 @@ pub fn Game.tick(edit self) {
     (old @army.enemies).has(enemy) or gives_notice(enemy, @now())
   }
 
+  // It's also legal when it's announced.
+  claim every enemy in @army.enemies {
+    (old @army.enemies).has(enemy) or has_legal_plan(enemy, @army.enemies, @king)
+  }
+
   // Apart from a recruit, nobody turns up on a square without having announced it for this tick.
   claim every enemy in @army.enemies {
     @news.recruit == some(enemy) or is_accounted_for(enemy, old @army.enemies, @now())
@@ -266,6 +272,11 @@ spec fn has_only_dropped(before: [Square], after: [Square], now: Tick) -> Bool {
 spec fn gives_notice(enemy: Enemy, now: Tick) -> Bool {
   move = enemy.announced else return true
   move.due >= now + 3
+}
+
+spec fn has_legal_plan(enemy: Enemy, enemies: [Enemy], king: Square) -> Bool {
+  move = enemy.announced else return true
+  is_legal(move, enemies, king)
 }
 
 spec fn is_fair_recruit(recruit: Enemy, king: Square) -> Bool {
@@ -328,6 +339,9 @@ fn Game.set_the_stage(edit self) {
   claim is_staged(old @army.enemies, @army.enemies, @news.recruit, @now())
   claim if @news.recruit is some(recruit) { is_fair_recruit(recruit, @king) }
   claim has_only_dropped(old @loose_stamps, @loose_stamps, @now())
+  claim every enemy in @army.enemies {
+    (old @army.enemies).has(enemy) or has_legal_plan(enemy, @army.enemies, @king)
+  }
 
   @announce_moves()
   @enlist_recruit()
