@@ -22,10 +22,12 @@ None.
 - An order that points off the board is mailed all the same, since an express letter may yet change where it starts from. If it still points off the board when it arrives, it's used up and the king stays put.
 - A stamp is dropped every 16 ticks, at least two steps from the king, unless two already lie on the board. Enemies leave stamps alone.
 - With no stamp, an express letter isn't mailed at all. It doesn't fall back to the ordinary post.
+- Space readies a stamp, if there is one, until the next letter or a second Space.
 - A wave lasts 48 ticks. The first has three enemies, and each later one has one more, up to twelve. A missing enemy joins every fourth tick, unannounced, on the edge and at least three steps from the king.
 - In the first wave, rooks give 9 ticks' notice, bishops 8 and knights 7. Each wave takes a tick off, down to 3.
 - An enemy aims at where the letters already mailed will have put the king, or as near to it as it can get. Enemies keep off each other's paths and landing squares.
 - Nothing can be mailed during a pause. The game also pauses while the terminal is too small.
+- If a panel has too few rows, it lists the soonest letters or moves, and counts the rest. The board still marks every landing square.
 - The replay starts three seconds after the king falls.
 - An order's danger is settled when it's mailed, express or not, among the moves announced by then. It's the first of these that exists, and otherwise there's no threat:
   1. The soonest move that the order saves the king from.

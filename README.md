@@ -19,19 +19,38 @@ On the board, `×5` means that an enemy lands there in five ticks, `↗3` that a
 In the replay, Space pauses, ← and → step, ↑ and ↓ go from order to order, Home and End jump, and Enter starts a new game.
 
 ## What's proved
+The letters:
+- Each direction key that the game takes mails one letter, in that key's direction. It goes by express just if the key asks for that, or Space has readied a stamp. Which key means what is only tested.
+- An express letter costs one stamp, and is refused just when there's none. An ordinary letter is free, and is never refused. The king gains just the stamps that he steps on.
 - No letter is lost or carried out twice. While the king lives, he takes one step for each on its arrival tick, and ties go by mailing order.
 - The route has a stop for every letter in transit, and if nothing more is mailed, he goes where it says, whatever the enemies do.
-- Once it has joined the board, an enemy only moves to the square that it announced, on the tick that it announced, and it gives at least three ticks' notice. The king only falls to such a move.
-- A move is legal when it's announced, and is made only if it's still legal. That rests on the definitions of a step, of each piece's moves and of the squares that they pass over, which are only tested.
-- An express letter costs one stamp, and is refused just when there's none. An ordinary letter is free, and is never refused.
-- The record for the replay has one entry for each letter, in mailing order.
+- While the game is paused by P, nothing is mailed and no tick passes.
+
+The enemies:
+- A step goes one square the way that it's named, or nowhere if that's off the board. The pieces move, and pass over squares, as in chess.
+- An enemy joins on the edge, at least three steps from the king, and leaves just when he steps on it.
+- A move is legal when it's announced, and gives at least three ticks' notice. The announcement stands until it's due, unless the piece is captured.
+- The move is then made just if it's still legal, and no other move ever is. Only the king can spoil one, as enemies keep out of each other's way.
+- The game ends just when an enemy lands on the king.
+
+The warning:
+- He only falls to a move that the game had marked HITS HIM, while an express letter could still arrive in time. That doesn't promise him a stamp, or a safe square.
+- If nothing more is mailed, no announced move gains or loses that mark, and he does fall to a marked move, unless he falls sooner.
+
+The replay:
+- At every step, however you get there, it holds the game exactly as that stood when it was played. Going to the next order skips none.
+- The record has one entry for each letter, in mailing order. It holds that letter, the tick that it was mailed on and, once it has arrived, the square that it took him to.
 - An entry's danger is a move that had been announced when the order was mailed, and it never changes. It has none just if nothing was aimed at the king or his route, either as the route was or as the order left it.
-- That danger is the soonest move that the order saves him from, or else the soonest that would catch him, or else the soonest aimed at him or either route. Whether a move would catch him is taken from the game's warning, which is only tested.
+- That danger is the soonest move that the order saves him from, or else the soonest that would catch him, or else the soonest aimed at him or either route.
+- An order is said to have led him into its danger just if that would catch him with it, and not without. It's too late just if the danger would catch him before it arrives. Any other outcome is what happened on the board.
+
+The proofs stop at the game's state, and say nothing of how it's drawn. They also cover only calls that return. Indexes, overflow, and that nothing is mailed or ticked after the fall, are checked at run time.
 
 ## What's only tested
-- The keys, the clock and all drawing, including that of the route.
-- The enemy's tactics, where stamps fall, and that the king picks up the ones that he crosses.
-- The warning that a move will hit the king.
-- That the replay matches the game and shows what the record holds, each order's outcome, and whether it says that the order led him into its danger.
+- Reading the keys, and which key means what, in the game and in the replay.
+- All drawing, including that of the route, the warnings, and the replay's rows and captions.
+- The clock, the two delays of the post, the pause while the terminal is too small, and the replay's pace.
+- The enemy's tactics, the waves, and when and where stamps fall.
+- The seeds and the best time.
 
 src/referee.tests also plays whole games against a separate, plain version of the rules.
