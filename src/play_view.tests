@@ -1,4 +1,3 @@
-import ./adviser { advise }
 import ./player { Player }
 
 test "each direction key mails its step" {
@@ -102,11 +101,7 @@ test "on the smallest screen, the move that ends a long game was marked HITS HIM
   var player = Player.at_title((80, 22), seed: each(0..3)), previous = ""
   player.press("\r")
   while not player.game().is_over() {
-    if advise(player.game()) is some((direction, service)) {
-      pad = if service is :express { "WEDCXZAQ" } else { "wedcxzaq" }
-      player.press("{Char(pad[Int(direction)])}")
-    }
-
+    player.take_advice()
     previous = player.screen
     player.wait(1)
   }
@@ -114,4 +109,26 @@ test "on the smallest screen, the move that ends a long game was marked HITS HIM
   expect player.game().wave() > 4
   expect player.game().fatal_move is some(move)
     and previous.contains("{move.from}-{move.to}  HITS HIM in 1")
+}
+
+test "a blow is listed when more moves are announced than the panel can hold" {
+  var player = Player.in_game()
+  for _ in 0..242 {
+    player.take_advice()
+    player.wait(1)
+  }
+
+  expect player.sees("will catch him") and player.sees(" more ")
+  expect player.sees("HITS HIM in 3")
+}
+
+test "a word about stamps doesn't hide the warning of a blow" {
+  (keys, word) = each(
+    (" ", "The next letter goes by express."),
+    ("WXW", "You have no stamps, so nothing goes by express."),
+  )
+  var player = Player.in_game()
+  player.wait(12)
+  player.press(keys)
+  expect player.sees(word) and player.sees("The rook will catch him on e4.")
 }

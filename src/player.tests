@@ -1,5 +1,6 @@
 // Runs the whole interface with no terminal.
 import extra/term_ui as ui
+import ./adviser { advise }
 import ./app { App }
 import ./game { Game }
 import ./view
@@ -38,6 +39,13 @@ pub fn Player.wait(edit self, ticks: Int) {
     @session.advance(500ms)
     @render()
   }
+}
+
+// Presses the key for the adviser's letter, if he has one.
+pub fn Player.take_advice(edit self) {
+  (direction, service) = advise(@game()) else return
+  pad = if service is :express { "WEDCXZAQ" } else { "wedcxzaq" }
+  @press("{Char(pad[Int(direction)])}")
 }
 
 // A run of blanks on the screen counts as one.
