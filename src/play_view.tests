@@ -132,3 +132,39 @@ test "a word about stamps doesn't hide the warning of a blow" {
   player.press(keys)
   expect player.sees(word) and player.sees("The rook will catch him on e4.")
 }
+
+// Every blow has its row, and the status line names the soonest.
+fn expect_full_warning(player: Player) {
+  game = player.game()
+  blows = game.army.coming_moves().filter(move => game.is_blow(move))
+  expect player.screen.count("HITS HIM") == blows.size
+  for blow in blows {
+    expect player.sees("{blow.from}-{blow.to} HITS HIM in {blow.due - game.now()} ")
+  }
+
+  if blows.first() is some(blow) {
+    expect player.sees("The {blow.piece} will catch him on {blow.to}.")
+  }
+}
+
+test "every blow is warned of on every tick, whatever else there is to show" (
+  seed: Int,
+  is_large: Bool,
+) {
+  set_time_limit(120s)
+  var player = Player.at_title(if is_large { (96, 30) } else { (80, 22) }, seed)
+  player.press("\r")
+  while not player.game().is_over() {
+    if player.game().next_blow() is not none {
+      // Space readies a stamp and then puts it back, or else is told that there's none.
+      for keys in ["", " ", " "] {
+        player.press(keys)
+        expect_full_warning(player)
+      }
+    }
+
+    player.take_advice()
+    expect_full_warning(player)
+    player.wait(1)
+  }
+}
