@@ -27,7 +27,8 @@ None.
 - In the first wave, rooks give 9 ticks' notice, bishops 8 and knights 7. Each wave takes a tick off, down to 3.
 - An enemy aims at where the letters already mailed will have put the king, or as near to it as it can get. Enemies keep off each other's paths and landing squares.
 - Nothing can be mailed during a pause. The game also pauses while the terminal is too small.
-- If a panel has too few rows, it lists the soonest letters or moves, and counts the rest. The board still marks every landing square.
+- The panels list letters and moves soonest first, except that the moves marked HITS HIM go at the top. If a panel has too few rows, it counts the rest. The board still marks every landing square.
+- Unless the game is paused, the line under the board names the soonest move that would catch him, ahead of any other news.
 - The replay starts three seconds after the king falls.
 - An order's danger is settled when it's mailed, express or not, among the moves announced by then. It's the first of these that exists, and otherwise there's no threat:
   1. The soonest move that the order saves the king from.

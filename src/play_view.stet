@@ -1,6 +1,7 @@
 // The screen and the keys while a game is being played.
 import extra/term_ui as ui
 import extra/tui { Event }
+import ./army { Move }
 import ./board_view { Scale }
 import ./desk { Desk }
 import ./game { Game }
@@ -8,6 +9,9 @@ import ./keys
 import ./layout
 import ./look
 import ./post { Tick }
+
+const stamp_ready_text = "The next letter goes by express."
+const no_stamps_text = "You have no stamps, so nothing goes by express."
 
 pub fn show(edit desk: Desk, scale: Scale, best_time: Tick?) {
   if not desk.game().is_over() { handle_events(edit desk) }
@@ -61,7 +65,8 @@ fn letters_panel(game: Game) {
 }
 
 fn moves_panel(game: Game) {
-  moves = game.army.coming_moves()
+  // The blows go first, so that a crowded panel only leaves out harmless moves.
+  moves = game.army.coming_moves().sorted_by(move => not game.is_blow(move))
   listing("Announced", moves.size, index => {
     move = moves[index]
     is_blow = game.is_blow(move)
@@ -92,26 +97,31 @@ fn status_line(desk: Desk) {
     return ui.label("Paused. Press P to go on.", style: look.royal)
   }
 
+  if desk.game().next_blow() is some(blow) {
+    return ui.label(
+      "The {blow.piece} will catch him on {blow.to}. {advice(desk, blow)}",
+      style: look.danger,
+    )
+  }
+
   if desk.is_stamp_ready {
-    return ui.label("The next letter goes by express.", style: look.service_style(:express))
+    return ui.label(stamp_ready_text, style: look.service_style(:express))
   }
 
-  match (desk.remark(), desk.game().next_blow()) {
-    (some(:no_stamps), _) =>
-      ui.label("You have no stamps, so nothing goes by express.", style: look.danger)
-    (_, some(blow)) => {
-      advice = if desk.game().can_arrive_by(:ordinary, blow.due) {
-        "Write to him!"
-      } else {
-        "Only express is fast enough!"
-      }
-
-      ui.label("The {blow.piece} will catch him on {blow.to}. {advice}", style: look.danger)
-    }
-    (some(:stamp_collected), none) => ui.label("The king sends you a stamp.", style: look.good)
-    (some(:captured(piece)), none) => ui.label("The king captures a {piece}!", style: look.good)
-    (some(:new_wave), none) =>
+  match desk.remark() {
+    some(:no_stamps) => ui.label(no_stamps_text, style: look.danger)
+    some(:stamp_collected) => ui.label("The king sends you a stamp.", style: look.good)
+    some(:captured(piece)) => ui.label("The king captures a {piece}!", style: look.good)
+    some(:new_wave) =>
       ui.label("Wave {desk.game().wave()}: the enemy presses harder.", style: look.royal)
-    (none, none) => ui.label("His route is clear, for now.")
+    none => ui.label("His route is clear, for now.")
   }
+}
+
+// What follows the warning of a blow.
+fn advice(desk: Desk, blow: Move) -> Str {
+  if desk.is_stamp_ready { return stamp_ready_text }
+  if desk.remark() is some(:no_stamps) { return no_stamps_text }
+  if desk.game().can_arrive_by(:ordinary, blow.due) { return "Write to him!" }
+  "Only express is fast enough!"
 }

@@ -133,6 +133,25 @@ test "a word about stamps doesn't hide the warning of a blow" {
   expect player.sees(word) and player.sees("The rook will catch him on e4.")
 }
 
+test "the longest warning fits the smallest screen" {
+  var player = Player.in_game()
+  player.wait(15)
+  player.press("dWXW")
+  expect player.sees(
+    "The bishop will catch him on f4. You have no stamps, so nothing goes by express."
+  )
+}
+
+test "a blow is listed first, and then the other moves, soonest first" {
+  var player = Player.in_game()
+  player.wait(13)
+  rows = player.screen.lines().filter(line => line.contains(" in ") and line.contains("■"))
+  expect rows is [first, second, third]
+    and first.contains("e7-e4  HITS HIM in 6")
+    and second.contains("c1-d3")
+    and third.contains("h6-f4")
+}
+
 // Every blow has its row, and the status line names the soonest.
 fn expect_full_warning(player: Player) {
   game = player.game()
