@@ -1,4 +1,5 @@
 import ./adviser { advise }
+import ./board { Direction }
 import ./notation { at }
 
 fn drawing(game: Game, scale: Scale) -> List<List<Char>> {
@@ -25,6 +26,18 @@ test "the route shows each step, how soon it comes, and where it ends" {
   _ = game.mail(:west, :express)
   lines = drawing(game, :small)
   expect ["e4", "d4", "d5", "e5"].map(name => marks(lines, at(name))) == ["♚", "←1", "♔↑4", ""]
+}
+
+// In this game, a stamp lies on c5 and a rook stands on h7.
+test "the route's end is shown on a stamp, on an enemy, and where he stands" {
+  (steps, end, expected) = each(
+    ([Direction.west, :north, :west], "c5", "♔▣←4"),
+    ([Direction.north_east, :north_east, :north_east], "h7", "♔♜↗4"),
+    ([Direction.north, :east, :south_west], "e4", "♔♚↙4"),
+  )
+  var game = Game.new(1)
+  for direction in steps { _ = game.mail(direction, :ordinary) }
+  expect marks(drawing(game, :small), at(end)) == expected
 }
 
 test "a square that's visited twice says so" {
