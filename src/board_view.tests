@@ -1,3 +1,4 @@
+import random
 import ./adviser { advise }
 import ./board { Direction }
 import ./notation { at }
@@ -92,6 +93,28 @@ test "through a whole game, nothing hides a blow's countdown or a step of the ro
       expect text.contains(step) or text.contains("+")
     }
 
+    game.tick()
+  }
+}
+
+test "whatever the route, its end is marked on its last square, and on no other" (
+  seed: Int,
+  scale: Scale,
+) {
+  var game = Game.new(seed), rng = random.stream(seed, 1)
+  while not game.is_over() and game.now() < 48 {
+    for _ in 0..rng.below(3) {
+      is_express = game.stamps > 0 and rng.chance(0.1)
+      _ = game.mail(Direction.all[rng.below(8)], if is_express { :express } else { :ordinary })
+    }
+
+    lines = drawing(game, scale)
+    marked = all_squares.filter(square => {
+      text = marks(lines, square, scale)
+      text.contains("♔") or text.contains("╰───╯")
+    })
+
+    expect marked == game.route().last_items(1).map(stop => stop.square)
     game.tick()
   }
 }
