@@ -29,6 +29,7 @@ None.
 - Nothing can be mailed during a pause. The game also pauses while the terminal is too small.
 - The panels list letters and moves soonest first, except that the moves marked HITS HIM go at the top. If a panel has too few rows, it counts the rest. The board still marks every landing square.
 - Unless the game is paused, the line under the board names the soonest move that would catch him, ahead of any other news.
+- If his route ends on an enemy, a stamp or his own square, `♔` is drawn in that square's corner.
 - The replay starts three seconds after the king falls.
 - An order's danger is settled when it's mailed, express or not, among the moves announced by then. It's the first of these that exists, and otherwise there's no threat:
   1. The soonest move that the order saves the king from.

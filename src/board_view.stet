@@ -68,7 +68,8 @@ fn Scene.cell(self, square: Square, scale: Scale) -> Frame {
   var cell = Frame.new((scale.columns, scale.rows))
   for row in 0..scale.rows { cell.put(0, row, " ".repeat(scale.columns), style) }
 
-  if @figure(square) is some(figure) {
+  occupant = @occupant(square)
+  if (occupant else @floor_mark(square)) is some(figure) {
     ink = Style { ..style, color: figure.color }
     match scale {
       :small => cell.put(2, 0, figure.symbol, ink)
@@ -77,6 +78,11 @@ fn Scene.cell(self, square: Square, scale: Scale) -> Frame {
   } else {
     // This dot only shows on a terminal without colors, where nothing else marks the square.
     cell.put(scale.columns / 2, scale.rows - 2, "·", Style { ..style, color: style.background })
+  }
+
+  // An occupant has the middle of its square, so the route's end moves to a corner.
+  if occupant is not none and @is_route_end(square) {
+    cell.put(0, 0, look.route_end_symbol, Style { ..style, color: king_color })
   }
 
   cell.put(0, scale.rows - 1, @arrival_mark(square), Style { ..style, color: route_color })
@@ -99,7 +105,9 @@ fn Scene.move_over(self, square: Square) -> Move? {
   @moves.first_where(move => square.is_between(move.from, move.to))
 }
 
-fn Scene.figure(self, square: Square) -> Figure? {
+fn Scene.is_route_end(self, square: Square) -> Bool { @route.last()?.square == some(square) }
+
+fn Scene.occupant(self, square: Square) -> Figure? {
   if @game.army.enemies.first_where(enemy => enemy.square == square)?.piece is some(piece) {
     return Figure {
       symbol: look.piece_symbol(piece),
@@ -116,7 +124,12 @@ fn Scene.figure(self, square: Square) -> Figure? {
     return Figure { symbol: look.stamp_symbol, picture: [" ▛▀▜ ", " ▙▄▟ "], color: stamp_color }
   }
 
-  if @route.last()?.square == some(square) {
+  none
+}
+
+// What's drawn on an empty square.
+fn Scene.floor_mark(self, square: Square) -> Figure? {
+  if @is_route_end(square) {
     return Figure { symbol: look.route_end_symbol, picture: ["╷ ┼ ╷", "╰───╯"], color: king_color }
   }
 
