@@ -24,7 +24,7 @@ The letters:
 - An express letter costs one stamp, and is refused just when there's none. An ordinary letter is free, and is never refused. The king gains just the stamps that he steps on.
 - No letter is lost or carried out twice. While the king lives, he takes one step for each on its arrival tick, and ties go by mailing order.
 - The route has a stop for every letter in transit, and if nothing more is mailed, he goes where it says, whatever the enemies do.
-- While the game is paused by P, nothing is mailed and no tick passes.
+- From one P to the next, the game is paused: nothing is mailed and no tick passes.
 
 The enemies:
 - A step goes one square the way that it's named, or nowhere if that's off the board. The pieces move, and pass over squares, as in chess.
@@ -38,7 +38,7 @@ The warning:
 - If nothing more is mailed, no announced move gains or loses that mark, and he does fall to a marked move, unless he falls sooner.
 
 The replay:
-- At every step, however you get there, it holds the game exactly as that stood when it was played. Going to the next order skips none.
+- It's of the game that has just ended. At every step, however you get there, it holds that game exactly as it stood when it was played. Going to the next order skips none.
 - The record has one entry for each letter, in mailing order. It holds that letter, the tick that it was mailed on and, once it has arrived, the square that it took him to.
 - An entry's danger is a move that had been announced when the order was mailed, and it never changes. It has none just if nothing was aimed at the king or his route, either as the route was or as the order left it.
 - That danger is the soonest move that the order saves him from, or else the soonest that would catch him, or else the soonest aimed at him or either route.

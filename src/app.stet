@@ -19,6 +19,11 @@ pub fn App.has_king_just_fallen(self) -> Bool {
 }
 
 pub fn App.start_replay(edit self) {
+  // It's the replay of the game that was just played.
+  claim old @screen is :playing(played)
+    and @screen is :replaying(replay)
+    and identical(replay.journal, played.journal)
+
   :playing(desk) = @screen else panic("a replay only follows a game")
   @best_time = max(@best_time else 0, desk.game().now())
   @screen = :replaying(Replay.new(desk.journal))

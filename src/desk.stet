@@ -19,6 +19,7 @@ pub type Desk {
   claim if @is_stamp_ready { @journal.game.stamps > 0 }
   claim every method except [mail, tick] { identical(@journal, old @journal) }
   claim every method except [mail, toggle_stamp] { @is_stamp_ready == old @is_stamp_ready }
+  claim every method except [toggle_pause] { @is_paused == old @is_paused }
 
 pub fn Desk.new(seed: Int) -> Desk { Desk { journal: Journal.new(seed) } }
 
@@ -29,7 +30,11 @@ pub fn Desk.remark(self) -> Remark? {
   if @game().now() - made_at < remark_ticks { remark } else { none }
 }
 
-pub fn Desk.toggle_pause(edit self) { @is_paused = not @is_paused }
+pub fn Desk.toggle_pause(edit self) {
+  claim @is_paused != old @is_paused
+
+  @is_paused = not @is_paused
+}
 
 pub fn Desk.toggle_stamp(edit self) {
   claim @is_stamp_ready == (@game().stamps > 0 and not old @is_stamp_ready)
