@@ -1,7 +1,10 @@
 # Notes
 
 ## Open questions
-None.
+- **Should the king's steps in one tick be limited?** They aren't, so a player who mails a path to each enemy on the tick that it joins captures it before it can move, and never falls. That takes at most seven keys every two seconds, and no stamps. A limit would end that, but some keys would then be refused, or their letters delayed.
+- **Should a pause keep the part of a tick that had gone by?** The tick starts afresh after a pause, so tapping P twice every half second holds the clock still, with letters mailed in between. Keeping it would end that, but the next tick could then come the moment that play resumes.
+- **Should there always be a way out?** From the fifth wave, some moves give too little notice for the ordinary post, so a king with no stamp can be warned and still be doomed. The screen says "Only express is fast enough!" all the same. The alternative is never to give less than four ticks' notice, and then careful play might never end.
+- **Should a stamp show under an enemy?** It's hidden until the enemy leaves, though it still counts as one of the two on the board, and he collects it with a capture. It could be drawn in a corner of the square.
 
 ## Rules that must always hold
 1. Every letter that I mail is carried out exactly once, on its arrival tick, unless the king has fallen by then.
