@@ -41,6 +41,22 @@ pub fn Player.wait(edit self, ticks: Int) {
   }
 }
 
+// Lets time go by as the real program does, waking for each timer.
+pub fn Player.spend(edit self, time: Duration) {
+  var left = time
+  while left > 0s {
+    nap = min(@session.next_timeout() else left, left)
+    @session.advance(nap)
+    @render()
+    left -= nap
+  }
+}
+
+pub fn Player.resize(edit self, size: (Int, Int)) {
+  @session.resize(size)
+  @render()
+}
+
 // Presses the key for the adviser's letter, if he has one.
 pub fn Player.take_advice(edit self) {
   (direction, service) = advise(@game()) else return

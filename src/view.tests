@@ -19,6 +19,32 @@ test "a pause stops the clock and the post" {
   expect player.sees("Tick 1")
 }
 
+test "tapping P twice, over and over, doesn't stop the clock" {
+  var player = Player.in_game()
+  for _ in 0..11 {
+    player.spend(350ms)
+    player.press("p")
+    player.spend(10ms)
+    player.press("p")
+  }
+
+  expect player.sees("Tick 7 ")
+}
+
+test "play resumes with what was left of the tick, after P or a small terminal" {
+  is_shrunk = each(false, true)
+  var player = Player.in_game()
+  player.spend(300ms)
+  if is_shrunk { player.resize((40, 10)) } else { player.press("p") }
+  player.spend(2s)
+  expect player.sees("Paused")
+  if is_shrunk { player.resize((80, 24)) } else { player.press("p") }
+  for (time, tick) in [(199ms, 0), (1ms, 1), (499ms, 1), (1ms, 2)] {
+    player.spend(time)
+    expect player.sees("Tick {tick} ")
+  }
+}
+
 test "the best time stays for the next game" {
   var player = Player.in_game()
   player.wait_for("Replay")
