@@ -45,6 +45,37 @@ test "play resumes with what was left of the tick, after P or a small terminal" 
   }
 }
 
+type Interruption = pause | shrink | restore | enlarge | letter | space
+type Milliseconds = Int where 0 <= it <= 700
+
+test "whatever interrupts it, the game ticks once for each half second of play" (
+  steps: [(Milliseconds, Interruption); 12],
+) {
+  var player = Player.in_game(), played = 0s, is_paused = false, fits = true
+  for (milliseconds, interruption) in steps {
+    player.spend(milliseconds * 1ms)
+    if fits and not is_paused { played += milliseconds * 1ms }
+    if player.game().is_over() {
+      expect player.game().now() <= played / 500ms
+      break
+    }
+
+    expect player.game().now() == played / 500ms
+
+    match interruption {
+      :pause => player.press("p")
+      :shrink => player.resize((40, 10))
+      :restore => player.resize((80, 24))
+      :enlarge => player.resize((96, 30))
+      :letter => player.press("a")
+      :space => player.press(" ")
+    }
+
+    if interruption is :pause and fits { is_paused = not is_paused }
+    if interruption is :shrink | :restore | :enlarge { fits = interruption is not :shrink }
+  }
+}
+
 test "the best time stays for the next game" {
   var player = Player.in_game()
   player.wait_for("Replay")
