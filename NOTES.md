@@ -2,7 +2,6 @@
 
 ## Open questions
 - **Should the king's steps in one tick be limited?** They aren't, so a player who mails a path to each enemy on the tick that it joins captures it before it can move, and never falls. That takes at most seven keys every two seconds, and no stamps. A limit would end that, but some keys would then be refused, or their letters delayed.
-- **Should a pause keep the part of a tick that had gone by?** The tick starts afresh after a pause, so tapping P twice every half second holds the clock still, with letters mailed in between. Keeping it would end that, but the next tick could then come the moment that play resumes.
 - **Should there always be a way out?** From the fifth wave, some moves give too little notice for the ordinary post, so a king with no stamp can be warned and still be doomed. The screen says "Only express is fast enough!" all the same. The alternative is never to give less than four ticks' notice, and then careful play might never end.
 - **Should a stamp show under an enemy?** It's hidden until the enemy leaves, though it still counts as one of the two on the board, and he collects it with a capture. It could be drawn in a corner of the square.
 
@@ -30,6 +29,7 @@
 - In the first wave, rooks give 9 ticks' notice, bishops 8 and knights 7. Each wave takes a tick off, down to 3.
 - An enemy aims at where the letters already mailed will have put the king, or as near to it as it can get. Enemies keep off each other's paths and landing squares.
 - Nothing can be mailed during a pause. The game also pauses while the terminal is too small.
+- Either kind of pause keeps the part of the tick that had gone by, and play resumes with what was left of it, however little. A pause may lose a twentieth of a second at most.
 - The panels list letters and moves soonest first, except that the moves marked HITS HIM go at the top. If a panel has too few rows, it counts the rest. The board still marks every landing square.
 - Unless the game is paused, the line under the board names the soonest move that would catch him, ahead of any other news.
 - If his route ends on an enemy, a stamp or his own square, `♔` is drawn in that square's corner.

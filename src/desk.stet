@@ -2,6 +2,7 @@
 import ./board { Direction, Piece }
 import ./game { Game, NoStamps }
 import ./journal { Journal, has_mailed }
+import ./metronome { Metronome }
 import ./post { Service, Tick }
 
 const remark_ticks = 6
@@ -13,6 +14,7 @@ pub type Desk {
   // The next letter goes by express. This is for terminals that don't report Shift with an arrow.
   pub readonly is_stamp_ready: Bool = false,
   pub readonly is_paused: Bool = false,
+  pub metronome: Metronome = Metronome.new(),
   last_remark: (Remark, Tick)? = none,
 }
   // Space never promises a stamp that isn't there.

@@ -4,9 +4,8 @@ import ./army { Move }
 import ./board_view { Scale }
 import ./game { Game }
 import ./look
+import ./metronome { tick_time }
 import ./post { Tick }
-
-pub const tick_time = 500ms
 
 const sidebar_columns = 37
 const text_rows = 5  // two above the board, and three below
@@ -20,9 +19,10 @@ fn page_size(scale: Scale) -> (Size, Size) {
   (scale.board_columns() + 1 + sidebar_columns, scale.board_rows() + text_rows)
 }
 
-// Centers a page at the largest scale that fits. If none does, `content` isn't run, and so its
-// timers stop: nobody loses a game that they can't see.
-pub fn page(content: fn(Scale)) {
+// Centers a page at the largest scale that fits. If none does, it returns false. `content` isn't
+// run then, and so its timers stop: nobody loses a game that they can't see.
+pub fn page(content: fn(Scale)) -> Bool {
+  var fits = true
   ui.with_size((columns, rows) => {
     for scale in reverse Scale.all {
       (width, height) = page_size(scale)
@@ -35,9 +35,12 @@ pub fn page(content: fn(Scale)) {
       }
     }
 
+    fits = false
     (width, height) = page_size(:small)
     ui.text("Paused. Please enlarge the terminal to {width} by {height}.")
   })
+
+  fits
 }
 
 pub fn around_board(game: Game, scale: Scale, spotlight: Move?, sidebar: fn()) {

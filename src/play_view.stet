@@ -8,6 +8,7 @@ import ./game { Game }
 import ./keys
 import ./layout
 import ./look
+import ./metronome { Metronome }
 import ./post { Tick }
 
 const stamp_ready_text = "The next letter goes by express."
@@ -31,11 +32,20 @@ pub fn show(edit desk: Desk, scale: Scale, best_time: Tick?) {
 
 fn handle_events(edit desk: Desk) {
   if ui.is_pressed(:char('p')) or ui.is_pressed(:char('P')) { desk.toggle_pause() }
-  if desk.is_paused { return }
+  if desk.is_paused { return desk.metronome.stop(ui.elapsed()) }
 
   ui.intercept_keys(event => mail_for_key(edit desk, event))
   if ui.is_pressed(:char(' ')) { desk.toggle_stamp() }
-  if ui.every("tick", layout.tick_time) { desk.tick() }
+  if is_tick_due(edit desk.metronome) { desk.tick() }
+}
+
+// `ui.every` would start the tick afresh after a pause, so each wait has a timer of its own.
+fn is_tick_due(edit metronome: Metronome) -> Bool {
+  now = ui.elapsed()
+  metronome.start(now)
+  is_due = ui.after("tick after {(metronome.since else now).micros()}", metronome.wait)
+  if is_due { metronome.beat(now) }
+  is_due
 }
 
 // Returns false if this isn't a direction key.

@@ -11,7 +11,8 @@ import ./title_view
 const mourning_time = 3s
 
 pub fn show(edit app: App) {
-  layout.page(scale => show_screen(edit app, scale))
+  fits = layout.page(scale => show_screen(edit app, scale))
+  if not fits and edit app.screen is :playing(desk) { desk.metronome.stop(ui.elapsed()) }
   if ui.is_pressed(:escape) { ui.quit() }
 }
 

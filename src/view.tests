@@ -45,6 +45,29 @@ test "play resumes with what was left of the tick, after P or a small terminal" 
   }
 }
 
+test "a tick that falls due just as the game is paused isn't lost" {
+  var player = Player.in_game()
+  player.session.advance(each(500ms, 510ms))
+
+  // A session would run the timer before it read a P.
+  if edit player.app.screen is :playing(desk) { desk.toggle_pause() }
+  player.spend(2s)
+  expect player.sees("Paused") and player.sees("Tick 0 ")
+  player.press("p")
+  expect player.sees("Tick 1 ")
+}
+
+test "a late tick doesn't delay the next, and a stall isn't made up for" {
+  (stall, until_next) = each((520ms, 480ms), (3200ms, 500ms))
+  var player = Player.in_game()
+  player.session.advance(stall)
+  player.render()
+  player.spend(until_next - 1ms)
+  expect player.sees("Tick 1 ")
+  player.spend(1ms)
+  expect player.sees("Tick 2 ")
+}
+
 type Interruption = pause | shrink | restore | enlarge | letter | space
 type Milliseconds = Int where 0 <= it <= 700
 

@@ -1,0 +1,32 @@
+// Says when the next tick is due, counting only the time that's spent in play. `now` is how long
+// the program has been running.
+pub const tick_time = 500ms
+
+pub type Metronome {
+  pub readonly since: Duration? = none,     // its latest start or beat, or none while it's stopped
+  pub readonly wait: Duration = tick_time,  // from then, or from its next start, to the next beat
+}
+
+pub fn Metronome.new() -> Metronome { Metronome {} }
+
+// Starting and stopping can be repeated, as a view repeats them on every pass.
+pub fn Metronome.start(edit self, now: Duration) { @since = @since else now }
+
+pub fn Metronome.stop(edit self, now: Duration) {
+  @wait = @time_left(now)
+  @since = none
+}
+
+// A late beat doesn't delay the next. But beats that were missed altogether are skipped, so that a
+// stalled machine doesn't rush the player afterwards.
+pub fn Metronome.beat(edit self, now: Duration) {
+  until_next = @time_left(now) + tick_time
+  @wait = if until_next > 0s { until_next } else { tick_time }
+  @since = now
+}
+
+// This is negative if the beat is overdue.
+fn Metronome.time_left(self, now: Duration) -> Duration {
+  since = @since else return @wait
+  since + @wait - now
+}
