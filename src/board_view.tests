@@ -2,6 +2,7 @@ import random
 import ./adviser { advise }
 import ./board { Direction }
 import ./notation { at }
+import ./post { PostbagFull, Service }
 
 fn drawing(game: Game, scale: Scale) -> List<List<Char>> {
   var frame = Frame.new((scale.board_columns(), scale.board_rows()))
@@ -104,8 +105,8 @@ test "whatever the route, its end is marked on its last square, and on no other"
   var game = Game.new(seed), rng = random.stream(seed, 1)
   while not game.is_over() and game.now() < 48 {
     for _ in 0..rng.below(3) {
-      is_express = game.stamps > 0 and rng.chance(0.1)
-      _ = game.mail(Direction.all[rng.below(8)], if is_express { :express } else { :ordinary })
+      service: Service = if game.stamps > 0 and rng.chance(0.1) { :express } else { :ordinary }
+      _ = game.mail(Direction.all[rng.below(8)], service) catch PostbagFull(_) { continue }
     }
 
     lines = drawing(game, scale)

@@ -3,7 +3,7 @@ import ./board { Direction, Piece }
 import ./game { Game, NoStamps }
 import ./journal { Journal, has_mailed }
 import ./metronome { Metronome }
-import ./post { Service, Tick }
+import ./post { PostbagFull, Service, Tick }
 
 const remark_ticks = 6
 
@@ -48,22 +48,22 @@ pub fn Desk.toggle_stamp(edit self) {
 pub fn Desk.mail(edit self, direction: Direction, service: Service) {
   proved require not @is_paused
 
-  // Only a letter that's asked for as express, with no stamp, isn't mailed.
-  claim if service is :express and old @game().stamps == 0 {
-    identical(@journal, old @journal) and @remark() == some(:no_stamps)
+  // The letter is mailed unless the game refuses it, which leaves the game and its record alone.
+  spec asked = if old @is_stamp_ready { Service.express } else { service }
+  claim if (old @journal.game).refuses(asked) {
+    identical(@journal, old @journal)
+      and @remark() == if asked is :express { some(:no_stamps) } else { old @remark() }
   } else {
-    has_mailed(
-      old @journal,
-      @journal,
-      direction,
-      if old @is_stamp_ready { :express } else { service },
-    )
+    has_mailed(old @journal, @journal, direction, asked)
   }
 
   claim not @is_stamp_ready
 
-  @journal.mail(direction, if @is_stamp_ready { :express } else { service }) catch NoStamps(_) {
-    return @say(:no_stamps)
+  @journal.mail(direction, if @is_stamp_ready { :express } else { service }) catch refusal {
+    match refusal {
+      NoStamps(_) => return @say(:no_stamps)
+      PostbagFull(_) => return  // The screen says so for as long as it's full.
+    }
   }
 
   @is_stamp_ready = false

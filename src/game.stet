@@ -7,7 +7,7 @@ import ./army {
   lists_moves_made,
 }
 import ./board { Direction, Square, all_squares }
-import ./post { Letter, Post, Service, Tick }
+import ./post { Letter, Post, Service, Tick, ordinary_letters }
 import ./route {
   Waypoint, destination, forecast, forecast_is_visited, forecast_survives_delivery, is_route, plot,
   steps_on_by, steps_survive_delivery, visits, walk,
@@ -132,10 +132,18 @@ pub fn Game.can_arrive_by(self, service: Service, tick: Tick) -> Bool {
   @now() + service.delay <= tick
 }
 
+// An express letter only needs a stamp, and an ordinary one only needs a place in the postbag.
+pub spec fn Game.refuses(self, service: Service) -> Bool {
+  match service {
+    :express => @stamps == 0
+    :ordinary => ordinary_letters(@post.in_transit) == 6
+  }
+}
+
 pub fn Game.mail(edit self, direction: Direction, service: Service) -> Letter {
   require not @is_over()
 
-  claim fails == (service is :express and old @stamps == 0)
+  claim fails == (old self).refuses(service)
   claim if fails { identical(self, old self) }
   claim if succeeds {
     @post.in_transit.has(result)

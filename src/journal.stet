@@ -1,7 +1,7 @@
 // A game and its record: every order, the danger that it answered, and what came of it.
 import ./army { Move, is_announced }
 import ./board { Direction, Square }
-import ./game { Game, NoStamps }
+import ./game { Game }
 import ./post { Letter, Service, Tick }
 import ./route { plot, visits, walk }
 
@@ -74,7 +74,7 @@ pub spec fn leads_to(before: Game, after: Game, orders: [Order]) -> Bool {
 // These two are for claims, which can't call a method that edits.
 fn after_mailing(take game: Game, direction: Direction, service: Service) -> Game? {
   if game.is_over() { return none }
-  _ = game.mail(direction, service) catch NoStamps(_) { return none }
+  _ = game.mail(direction, service) catch _ { return none }
   game
 }
 
@@ -92,7 +92,7 @@ pub fn Journal.new(seed: Int) -> Journal {
 pub fn Journal.mail(edit self, direction: Direction, service: Service) {
   require not @game.is_over()
 
-  claim fails == (service is :express and old @game.stamps == 0)
+  claim fails == (old @game).refuses(service)
   claim if fails {
     identical(self, old self)
   } else {

@@ -1,3 +1,4 @@
+import ./notation { at }
 import ./player { Player }
 
 test "each direction key mails its step" {
@@ -55,8 +56,42 @@ test "the clock ticks twice a second" {
 
 test "letters that don't fit in the panel are counted" {
   var player = Player.in_game()
-  player.press("d".repeat(30))
-  expect player.sees("#4 → stays h4") and player.sees("#5") and player.sees("and 25 more")
+  player.press("DDdddddd")
+  expect player.sees("#4 → stays h4") and player.sees("#5") and player.sees("and 3 more")
+}
+
+test "a seventh ordinary letter isn't mailed, held for later, numbered or replayed" {
+  var player = Player.in_game()
+  player.press("adadadw")
+  expect player.game().route().map(stop => stop.letter.number) == [1, 2, 3, 4, 5, 6]
+  expect player.sees("#6 → to e4 in 4")
+  player.wait(3)
+  player.press("w")
+  expect player.sees("#6 → to e4 in 1") and not player.sees("#7")
+  player.wait(1)
+  expect player.game().route().is_empty()
+  player.press("w")
+  expect player.sees("#7 ↑ to e5 in 4")
+  player.wait(4)
+  expect player.sees("Tick 8 ") and player.game().king == at("e5")
+  player.wait_for("Replay")
+  expect player.sees("#7 ↑") and not player.sees("#8")
+}
+
+test "a full postbag doesn't refuse an express letter" {
+  var player = Player.in_game()
+  player.press("adadad{each(" w", "W", "\x1b[1;2A")}")
+  expect player.sees("#7 ↑ ▣ to e5 in 1") and player.sees("Stamps 1")
+  player.wait(1)
+  expect player.game().king == at("e5")
+  player.wait(3)
+  expect player.game().king == at("e5") and player.game().route().is_empty()
+}
+
+test "an express letter leaves room for six ordinary ones" {
+  var player = Player.in_game()
+  player.press("Wadadad")
+  expect player.game().route().size == 7
 }
 
 test "the game waits while the terminal is too small" {

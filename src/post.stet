@@ -9,6 +9,11 @@ pub table Service | delay: Int {
   express         | 1
 }
 
+// How many ordinary letters can be in transit at once. Express letters take no place.
+pub const postbag_size = 6
+
+pub data PostbagFull {}
+
 // Letters are numbered from 1, in mailing order.
 pub data Letter { number: Int, direction: Direction, service: Service, arrival: Tick }
 
@@ -26,6 +31,12 @@ pub type Post {
   // No letter is overdue.
   claim every letter in @in_transit { letter.arrival > @now and letter.number <= @mailed_count }
   claim is_in_delivery_order(@in_transit)
+  // The postbag is never overfull.
+  claim ordinary_letters(@in_transit) <= 6
+
+pub spec fn ordinary_letters(letters: [Letter]) -> Int {
+  letters.count(letter => letter.service is not :express)
+}
 
 spec fn copies(letters: [Letter], number: Int) -> Int {
   letters.count(letter => letter.number == number)
@@ -43,15 +54,38 @@ pub spec fn is_in_delivery_order(letters: [Letter]) -> Bool {
 
 pub fn Post.new() -> Post { Post {} }
 
+pub fn Post.places_taken(self) -> Size {
+  claim result == ordinary_letters(@in_transit)
+
+  @in_transit.count(letter => letter.service is :ordinary)
+}
+
+pub fn Post.is_full(self) -> Bool { @places_taken() == postbag_size }
+
 pub fn Post.mail(edit self, direction: Direction, service: Service) -> Letter {
-  claim result.direction == direction and result.service == service
-  claim result.arrival == @now + service.delay and @now == old @now
-  claim result.number == @mailed_count and @mailed_count == old @mailed_count + 1
+  claim fails == (service is :ordinary and ordinary_letters(old @in_transit) == 6)
+  claim if fails { identical(self, old self) }
+  claim if succeeds {
+    result.direction == direction
+      and result.service == service
+      and result.arrival == @now + service.delay
+      and result.number == @mailed_count
+      and @mailed_count == old @mailed_count + 1
+  }
+
+  claim @now == old @now
 
   // The letter joins the others, and none of them is changed.
-  claim @in_transit.has(result) and @in_transit.size == old @in_transit.size + 1
+  claim if succeeds {
+    @in_transit.has(result) and @in_transit.size == old @in_transit.size + 1
+  }
+
   claim every letter in old @in_transit { @in_transit.has(letter) }
-  claim every letter in @in_transit { letter == result or (old @in_transit).has(letter) }
+  claim if succeeds {
+    every letter in @in_transit { letter == result or (old @in_transit).has(letter) }
+  }
+
+  if service is :ordinary and @is_full() { fail PostbagFull {} }
 
   letter = Letter { number: @mailed_count + 1, direction, service, arrival: @now + service.delay }
   @in_transit.insert(count_arriving_by(@in_transit, letter.arrival), letter)

@@ -3,7 +3,8 @@ import random
 import ./adviser { advise }
 import ./army { Move }
 import ./board { Direction, Square }
-import ./game { Game }
+import ./game { Game, NoStamps }
+import ./post { PostbagFull, Service }
 
 fn is_chess_move(move: Move, friends: [Square], king: Square) -> Bool {
   (across, up) = (move.to.file - move.from.file, move.to.rank - move.from.rank)
@@ -20,6 +21,22 @@ fn is_chess_move(move: Move, friends: [Square], king: Square) -> Bool {
   }
 
   if move.piece is :rook { across * up == 0 } else { across.abs() == up.abs() }
+}
+
+fn refereed_mail(edit game: Game, direction: Direction, service: Service) {
+  before = copy game
+  in_postbag = before.route().count(stop => stop.letter.service is :ordinary)
+  if service is :express and before.stamps == 0 {
+    expect game.mail(direction, service) fails NoStamps {}
+  } else if service is :ordinary and in_postbag >= 6 {
+    expect game.mail(direction, service) fails PostbagFull {}
+  } else {
+    expect game.mail(direction, service).number == before.post.mailed_count + 1
+    return
+  }
+
+  expect (game.route(), game.stamps) == (before.route(), before.stamps)
+  expect game.post.mailed_count == before.post.mailed_count
 }
 
 pub fn refereed_tick(edit game: Game) {
@@ -101,8 +118,8 @@ test "a flood of random letters breaks no rule" (seed: Int) {
   var game = Game.new(seed), rng = random.stream(seed, 1)
   while not game.is_over() {
     for _ in 0..rng.below(4) {
-      is_express = game.stamps > 0 and rng.chance(0.1)
-      _ = game.mail(Direction.all[rng.below(8)], if is_express { :express } else { :ordinary })
+      service: Service = if rng.chance(0.1) { :express } else { :ordinary }
+      refereed_mail(edit game, Direction.all[rng.below(8)], service)
     }
 
     refereed_tick(edit game)

@@ -42,7 +42,7 @@ pub fn Replay.advance(edit self) {
 
   if @next_order() is some(next) and next.mailed_at == @game.now() {
     _ = @game.mail(next.letter.direction, next.letter.service) catch _ {
-      panic("the same letter had a stamp in the game")
+      panic("the same letter was accepted in the game")
     }
   } else if @position() < @length() {
     @game.tick()

@@ -1,14 +1,16 @@
 import random
 import ./adviser { advise }
 import ./board { Direction }
+import ./post { PostbagFull }
 
 // Plays a careful game with some stray letters. Returns its journal, and the game at each step.
+// A letter that's refused isn't a step.
 fn played(seed: Int) -> (Journal, List<Game>) {
   var journal = Journal.new(seed), rng = random.stream(seed, 1)
   var states: List<Game> = [journal.game]
   while not journal.game.is_over() {
     if rng.chance(0.2) {
-      journal.mail(Direction.all[rng.below(8)], :ordinary)
+      journal.mail(Direction.all[rng.below(8)], :ordinary) catch PostbagFull(_) { continue }
     } else if advise(journal.game) is some((direction, service)) {
       journal.mail(direction, service)
     } else {

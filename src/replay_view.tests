@@ -126,10 +126,21 @@ test "the replay lingers on an order, and hurries through the ticks" {
 }
 
 test "the list scrolls to every order" {
-  var player = watching_replay("ad".repeat(20), at_tick: 0)
-  for number in 1..=40 {
+  var player = Player.in_game()
+  while not player.game().is_over() {
+    player.take_advice()
+    player.wait(1)
+  }
+
+  player.wait_for("Replay")
+  :replaying(replay) = player.app.screen else panic("the replay is on the screen")
+  orders = copy replay.journal.orders
+  expect orders.size >= 40
+  for index, order in orders.first_items(40) {
     player.press("\x1b[B")
-    expect player.sees("> #{number} {if number % 2 == 1 { "←" } else { "→" }} no threat")
+    stamp = if order.letter.service is :express { " ▣" } else { "" }
+    danger = order.danger.map(look.move_text) else "no threat"
+    expect player.sees("> #{index + 1} {look.arrow(order.letter.direction)}{stamp} {danger}")
   }
 }
 
