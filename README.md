@@ -1,6 +1,6 @@
 # The King by Post
 
-A terminal game. Enemy rooks, bishops and knights are closing in on your king, and you can only reach him by post. Each key mails a one-step order, which arrives four ticks (two seconds) later. An express letter arrives on the next tick, so it can overtake the others, but it costs a stamp. Collect stamps and survive. When he falls, a replay shows each order beside the danger that it was meant to avoid, or that it led him into.
+A terminal game. Enemy rooks, bishops and knights are closing in on your king, and you can only reach him by post. Each key mails a one-step order, which arrives four ticks (two seconds) later. The postbag holds six ordinary letters, and while it's full, a key that asks for another mails nothing. An express letter arrives on the next tick, so it can overtake the others. It takes no place in the postbag, but it costs a stamp. Collect stamps and survive. When he falls, a replay shows each order beside the danger that it was meant to avoid, or that it led him into.
 
     stet build
     tmp/main

@@ -9,10 +9,11 @@ import ./keys
 import ./layout
 import ./look
 import ./metronome { Metronome }
-import ./post { Tick }
+import ./post { Tick, postbag_size }
 
 const stamp_ready_text = "The next letter goes by express."
 const no_stamps_text = "You have no stamps, so nothing goes by express."
+const postbag_full_text = "The postbag is full."
 
 pub fn show(edit desk: Desk, scale: Scale, best_time: Tick?) {
   if not desk.game().is_over() { handle_events(edit desk) }
@@ -63,7 +64,7 @@ fn mail_for_key(edit desk: Desk, event: Event) -> Bool {
 
 fn letters_panel(game: Game) {
   route = game.route()
-  listing("In the post", route.size, index => {
+  listing("In the post {game.post.places_taken()}/{postbag_size}", route.size, index => {
     letter = route[index].letter
     before = if index == 0 { game.king } else { route[index - 1].square }
     step = if route[index].square == before { "stays {before}" } else { "to {route[index].square}" }
@@ -120,6 +121,7 @@ fn status_line(desk: Desk) {
 
   match desk.remark() {
     some(:no_stamps) => ui.label(no_stamps_text, style: look.danger)
+    _ if desk.game().post.is_full() => ui.label(postbag_full_text, style: look.royal)
     some(:stamp_collected) => ui.label("The king sends you a stamp.", style: look.good)
     some(:captured(piece)) => ui.label("The king captures a {piece}!", style: look.good)
     some(:new_wave) =>

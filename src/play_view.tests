@@ -65,13 +65,14 @@ test "a seventh ordinary letter isn't mailed, held for later, numbered or replay
   player.press("adadadw")
   expect player.game().route().map(stop => stop.letter.number) == [1, 2, 3, 4, 5, 6]
   expect player.sees("#6 → to e4 in 4")
+  expect player.sees("In the post 6/6") and player.sees("The postbag is full.")
   player.wait(3)
   player.press("w")
   expect player.sees("#6 → to e4 in 1") and not player.sees("#7")
   player.wait(1)
-  expect player.game().route().is_empty()
+  expect player.sees("In the post 0/6") and not player.sees("The postbag is full.")
   player.press("w")
-  expect player.sees("#7 ↑ to e5 in 4")
+  expect player.sees("#7 ↑ to e5 in 4") and player.sees("In the post 1/6")
   player.wait(4)
   expect player.sees("Tick 8 ") and player.game().king == at("e5")
   player.wait_for("Replay")
@@ -82,6 +83,7 @@ test "a full postbag doesn't refuse an express letter" {
   var player = Player.in_game()
   player.press("adadad{each(" w", "W", "\x1b[1;2A")}")
   expect player.sees("#7 ↑ ▣ to e5 in 1") and player.sees("Stamps 1")
+  expect player.sees("In the post 6/6")
   player.wait(1)
   expect player.game().king == at("e5")
   player.wait(3)
@@ -91,7 +93,29 @@ test "a full postbag doesn't refuse an express letter" {
 test "an express letter leaves room for six ordinary ones" {
   var player = Player.in_game()
   player.press("Wadadad")
-  expect player.game().route().size == 7
+  expect player.game().route().size == 7 and player.sees("In the post 6/6")
+}
+
+test "a pause or a word about stamps goes ahead of the full postbag" {
+  (keys, line) = each(
+    ("p", "Paused. Press P to go on."),
+    (" ", "The next letter goes by express."),
+    ("WXWw", "You have no stamps, so nothing goes by express."),
+  )
+  var player = Player.in_game()
+  player.press("adadad{keys}")
+  expect player.sees(line) and not player.sees("The postbag is full.")
+}
+
+test "the full postbag goes ahead of the other news" {
+  (steps, news) = each(("awa", "The king sends you a stamp."), ("eee", "The king captures a rook!"))
+  var player = Player.in_game()
+  player.press(steps)
+  player.wait(4)
+  player.press("wxwxw")
+  expect player.sees(news)
+  player.press("x")
+  expect player.sees("The postbag is full.") and not player.sees(news)
 }
 
 test "the game waits while the terminal is too small" {

@@ -2,7 +2,7 @@
 import extra/term_ui as ui
 import ./layout
 import ./look
-import ./post { Service }
+import ./post { Service, postbag_size }
 
 const envelope = """
   ┌──────────────┐
@@ -23,8 +23,10 @@ pub fn show() {
     ui.text(envelope, style: look.royal, align: :center)
     ui.text(
       "The king is under attack, and you can only reach him by post. A letter takes "
-        + "{Service.ordinary.delay} ticks. An express letter takes {Service.express.delay}, so it "
-        + "can overtake the others, but it costs a stamp. Keep him alive for as long as you can."
+        + "{Service.ordinary.delay} ticks, and the postbag holds {postbag_size} ordinary letters "
+        + "at once. An express letter takes {Service.express.delay}, so it can overtake the "
+        + "others. It needs no place in the postbag, but it costs a stamp. Keep him alive for as "
+        + "long as you can."
     )
     ui.text(controls, style: look.service_style(:ordinary))
     ui.column(legend)

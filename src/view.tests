@@ -5,6 +5,7 @@ test "the title screen fits the smallest terminal, and waits for Enter" {
   var player = Player.at_title((80, 22))
   player.wait(30)
   expect player.sees("A letter takes 4 ticks") and player.sees("stamp to collect. Enter begin")
+  expect player.sees("the postbag holds 6 ordinary letters")
   player.press("\r")
   expect player.sees("Tick 0")
 }
