@@ -130,10 +130,16 @@ fn status_line(desk: Desk) {
   }
 }
 
-// What follows the warning of a blow.
+// What follows the warning of a blow. It never urges a letter that would be refused.
 fn advice(desk: Desk, blow: Move) -> Str {
   if desk.is_stamp_ready { return stamp_ready_text }
   if desk.remark() is some(:no_stamps) { return no_stamps_text }
-  if desk.game().can_arrive_by(:ordinary, blow.due) { return "Write to him!" }
-  "Only express is fast enough!"
+
+  game = desk.game()
+  if not game.can_arrive_by(:ordinary, blow.due) {
+    if game.stamps == 0 { return "The post is too slow, and you have no stamp." }
+    return "Only express is fast enough!"
+  }
+
+  if game.post.is_full() { postbag_full_text } else { "Write to him!" }
 }

@@ -1,3 +1,4 @@
+import random
 import ./notation { at }
 import ./player { Player }
 
@@ -156,6 +157,54 @@ test "a blow is marked on every tick until it lands, with advice that's just eno
   expect player.sees("Tick 19") and not player.sees("takes the king")
 }
 
+test "with a full postbag, the advice says so until only express is fast enough" {
+  var player = Player.in_game()
+  player.wait(13)
+  player.press("adadad")
+  expect player.sees("The rook will catch him on e4. The postbag is full.")
+  player.wait(3)
+  expect player.sees("The rook will catch him on e4. Only express is fast enough!")
+}
+
+test "with no stamp, the advice doesn't urge express" {
+  keys = each("", "adadad")
+  var player = Player.in_game()
+  player.press("WX")
+  player.wait(15)
+  expect player.sees("The rook will catch him on e4. Write to him!")
+  player.wait(1)
+  player.press(keys)
+  expect player.sees("The rook will catch him on e4. The post is too slow, and you have no stamp.")
+  player.wait(3)
+  expect player.sees("Tick 19 ") and player.sees("The rook takes the king on e4.")
+}
+
+// Whether this key, pressed now, would mail a letter that arrives by the given tick.
+fn would_be_in_time(player: Player, key: Str, due: Tick) -> Bool {
+  var trial = Player { app: player.app, session: ui.Session.new((80, 22)) }
+  trial.render()
+  trial.press(key)
+  number = player.game().post.mailed_count + 1
+  trial.game().post.in_transit.any(letter => letter.number == number and letter.arrival <= due)
+}
+
+test "whatever has been pressed, a letter that the screen urges can be sent in time" (seed: Int) {
+  set_time_limit(120s)
+  var player = Player.at_title((80, 22), seed), rng = random.stream(seed, 1)
+  player.press("\r")
+  while not player.game().is_over() and player.game().now() < 48 {
+    player.press(["", "", "", "", "ad", "wxwx", "WX", " "][rng.below(8)])
+    if player.game().next_blow() is some(blow) {
+      if player.sees("Write to him!") { expect would_be_in_time(player, "w", blow.due) }
+      if player.sees("Only express") or player.sees("The next letter goes by express.") {
+        expect would_be_in_time(player, "W", blow.due)
+      }
+    }
+
+    player.wait(1)
+  }
+}
+
 test "on the smallest screen, the move that ends a long game was marked HITS HIM" {
   var player = Player.at_title((80, 22), seed: each(0..3)), previous = ""
   player.press("\r")
@@ -185,6 +234,8 @@ test "a word about stamps doesn't hide the warning of a blow" {
   (keys, word) = each(
     (" ", "The next letter goes by express."),
     ("WXW", "You have no stamps, so nothing goes by express."),
+    ("adadad ", "The next letter goes by express."),
+    ("adadadWXW", "You have no stamps, so nothing goes by express."),
   )
   var player = Player.in_game()
   player.wait(12)
