@@ -14,7 +14,7 @@ It needs a UTF-8 terminal of at least 80 by 22. From 96 by 30, it draws a larger
     A   D    ← ♚ →      For express, hold Shift with a letter or an arrow, or press Space first.
     Z X C    ↙ ↓ ↘      P pauses, and Esc quits.
 
-On the board, `×5` means that an enemy lands there in five ticks, `↗3` that a letter brings the king there in three, `+` that more letters will, `♔` is where his route ends, and `▣` is a stamp. A letter that arrives on the same tick as a blow is in time. The king captures any enemy that he steps on.
+On the board, `×5` means that an enemy lands there in five ticks, `↗3` that a letter brings the king there in three, `+` that more letters will, `♔` is where his route ends, and `▣` is a stamp, which moves to the square's corner if an enemy stands on it. A letter that arrives on the same tick as a blow is in time. The king captures any enemy that he steps on.
 
 In the replay, Space pauses, ← and → step, ↑ and ↓ go from order to order, Home and End jump, and Enter starts a new game.
 

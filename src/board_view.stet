@@ -85,6 +85,11 @@ fn Scene.cell(self, square: Square, scale: Scale) -> Frame {
     cell.put(0, 0, look.route_end_symbol, Style { ..style, color: king_color })
   }
 
+  // A stamp that's under an enemy moves to the other corner.
+  if @game.loose_stamps.has(square) and @game.army.occupies(square) {
+    cell.put(scale.columns - 1, 0, look.stamp_symbol, Style { ..style, color: stamp_color })
+  }
+
   cell.put(0, scale.rows - 1, @arrival_mark(square), Style { ..style, color: route_color })
   if @moves.first_where(move => move.to == square) is some(move) {
     countdown = "×{move.due - @game.now()}"

@@ -10,16 +10,15 @@ fn drawing(game: Game, scale: Scale) -> List<List<Char>> {
   frame.text().lines().map(line => line.pad_end(scale.board_columns()).char_list())
 }
 
+fn rows_of(lines: [List<Char>], square: Square, scale: Scale) -> List<Text> {
+  lines[(7 - square.rank) * scale.rows..][..scale.rows].map(line => {
+    line[2 + square.file * scale.columns..][..scale.columns].map(char => "{char}").join("")
+  })
+}
+
 // What's written on a square, without the blanks.
 fn marks(lines: [List<Char>], square: Square, scale: Scale = :small) -> Text {
-  var text = ""
-  for line in lines[(7 - square.rank) * scale.rows..][..scale.rows] {
-    for char in line[2 + square.file * scale.columns..][..scale.columns] {
-      if char is not ' ' | '·' { text.push_char(char) }
-    }
-  }
-
-  text
+  rows_of(lines, square, scale).join("").replace(" ", "").replace("·", "")
 }
 
 test "the route shows each step, how soon it comes, and where it ends" {
@@ -40,6 +39,15 @@ test "the route's end is shown on a stamp, on an enemy, and where he stands" {
   var game = Game.new(1)
   for direction in steps { _ = game.mail(direction, :ordinary) }
   expect marks(drawing(game, :small), at(end)) == expected
+}
+
+// In this game, a bishop joins on the stamp on e1 at tick 4.
+test "a stamp under an enemy is in the top right corner, and hides nothing" {
+  (scale, expected) = each((Scale.small, "♔ ♝ ▣|↓4   "), (Scale.large, "♔ ▟▚▖ ▣| ▄▟█▙▄ |↓4     "))
+  var game = Game.new(122)
+  for _ in 0..4 { game.tick() }
+  for _ in 0..3 { _ = game.mail(:south, :ordinary) }
+  expect rows_of(drawing(game, scale), at("e1"), scale).join("|") == expected
 }
 
 test "a square that's visited twice says so" {
@@ -71,7 +79,7 @@ test "through a whole game, each piece and stamp is drawn on its square, and on 
       }
 
       expect text.contains("♚") == (square == game.king)
-      expect text.contains("▣") == (game.loose_stamps.has(square) and standing is none)
+      expect text.contains("▣") == game.loose_stamps.has(square)
     }
 
     game.tick()

@@ -100,6 +100,23 @@ test "whatever interrupts it, the game ticks once for each half second of play" 
   }
 }
 
+test "a stamp shows under an enemy, in play and in the replay, and comes with his capture" {
+  (size, both) = each(((80, 22), "♝ ▣"), ((96, 30), "▟▚▖ ▣"))
+  var player = Player.at_title(size, seed: 122)
+  player.press("\r")
+  player.wait(3)
+  expect not player.sees(both)
+  player.wait(1)
+  expect player.sees(both)
+  player.press("xxx")
+  player.wait(4)
+  expect player.sees("The king captures a bishop!") and player.sees("Stamps 3")
+
+  player.wait_for("Replay")
+  player.press("\x1b[B")
+  expect player.sees("Tick 4 ") and player.sees(both)
+}
+
 test "the best time stays for the next game" {
   var player = Player.in_game()
   player.wait_for("Replay")
