@@ -20,8 +20,10 @@ In the replay, Space pauses, ← and → step, ↑ and ↓ go from order to orde
 
 ## What's proved
 The letters:
-- Each direction key that the game takes mails one letter, in that key's direction. It goes by express just if the key asks for that, or Space has readied a stamp. Which key means what is only tested.
-- An express letter costs one stamp, and is refused just when there's none. An ordinary letter is free, and is never refused. The king gains just the stamps that he steps on.
+- Each direction key that the game takes mails one letter, in that key's direction, unless that letter is refused. It goes by express just if the key asks for that, or Space has readied a stamp. Which key means what is only tested.
+- An express letter costs one stamp, and is refused just when there's none, however full the postbag is. The king gains just the stamps that he steps on.
+- An ordinary letter is free. There are never more than six in transit, and one is refused just when there are six already.
+- A refused letter changes nothing in the game or in the record that's replayed.
 - No letter is lost or carried out twice. While the king lives, he takes one step for each on its arrival tick, and ties go by mailing order.
 - The route has a stop for every letter in transit, and if nothing more is mailed, he goes where it says, whatever the enemies do.
 - From one P to the next, the game is paused: nothing is mailed and no tick passes.
@@ -48,8 +50,8 @@ The proofs stop at the game's state, and say nothing of how it's drawn. They als
 
 ## What's only tested
 - Reading the keys, and which key means what, in the game and in the replay.
-- All drawing, including that of the route, the warnings, and the replay's rows and captions.
-- The clock, the two delays of the post, the pause while the terminal is too small, and the replay's pace.
+- All drawing, including that of the route, the warnings, the advice, the postbag's count, and the replay's rows and captions.
+- The clock and the time that a pause keeps, the two delays of the post, the pause while the terminal is too small, and the replay's pace.
 - The enemy's tactics, the waves, and when and where stamps fall.
 - The seeds and the best time.
 

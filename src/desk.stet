@@ -57,6 +57,13 @@ pub fn Desk.mail(edit self, direction: Direction, service: Service) {
     has_mailed(old @journal, @journal, direction, asked)
   }
 
+  // However full the postbag is, a stamp gets a letter to him on the next tick.
+  claim if asked is :express and old @game().stamps > 0 {
+    any letter in @game().post.in_transit {
+      letter.number == old @game().post.mailed_count + 1 and letter.arrival == @game().now() + 1
+    }
+  }
+
   claim not @is_stamp_ready
 
   @journal.mail(direction, if @is_stamp_ready { :express } else { service }) catch refusal {
