@@ -79,12 +79,9 @@ test "whatever interrupts it, the game ticks once for each half second of play" 
   for (milliseconds, interruption) in steps {
     player.spend(milliseconds * 1ms)
     if fits and not is_paused { played += milliseconds * 1ms }
-    if player.game().is_over() {
-      expect player.game().now() <= played / 500ms
-      break
-    }
-
-    expect player.game().now() == played / 500ms
+    game = player.game()
+    expect game.now() == played / 500ms or (game.is_over() and game.now() < played / 500ms)
+    if game.is_over() { break }
 
     match interruption {
       :pause => player.press("p")
