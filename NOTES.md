@@ -13,6 +13,9 @@
 10. There are never more than six ordinary letters in transit, and an ordinary letter is refused just when there are six already.
 11. While I have a stamp and the game is running, I can send an express letter.
 12. A refused letter changes nothing in the game or its replay.
+13. The ways out that I'm shown are just those that really save him, and no later moment has one.
+14. A practice game keeps every rule of a real one, also for letters and moves already under way.
+15. Practice never changes the real game's replay, my best time or the next seed.
 
 ## Other rules
 - The board is 8 by 8, and the king starts on e4 with two stamps. If several letters arrive on one tick, he takes all of those steps on that tick, capturing and collecting along the way.
@@ -45,4 +48,12 @@
   3. The soonest aimed at his square or his route, either as the route was or as this order leaves it.
 - A move "would catch him" just when the game marks it HITS HIM. Each move is judged by itself, even if a sooner one would catch him first.
 - If an order's danger would catch him with that order, and wouldn't have without it, the replay's caption begins "It led him into". For any other danger, it begins "Against".
-- Each new game uses the next seed. The best time is kept until the program ends, and nothing is saved.
+- Enter, in any replay, starts a real game with the seed after the last real game's. Every replay shows its seed, and a practice game has that of the real one. The best time is kept until the program ends, and nothing is saved.
+- A moment is one step of the replay. A choice there is to mail nothing, or one letter that wouldn't be refused. It's a way out if, with nothing mailed after it, he outlives the tick on which he fell, as the game would really go on, moves not yet announced included. His last chance is the latest moment with a way out, at most 20 ticks before the fall.
+- L's caption lists "mail nothing", "by post" and "by express", with arrows clockwise from ↑, and leaves out an empty group. With no last chance, L pauses where it is, and says "No one letter could have saved him in his last 20 ticks."
+- Either caption stays until the replay goes to another moment. A key that moves nothing leaves it, and so does a practice game that ends with B.
+- T takes over at any moment but the last. Everything is as it stood then, and the line under the board has the news of that time too. But no stamp is readied, and refused letters are forgotten. Later orders are dropped, and the next letter takes the next number. The same letters on the same ticks give the same game.
+- A practice game's clock waits for a letter or for P, and the first tick comes a whole half second after that. Space works meanwhile, but neither it nor a refused letter starts the clock. While it waits, the line for the best time says "The clock waits for your first letter, or for P."
+- The header says PRACTICE throughout a practice game and its replay. That replay runs from tick 0. A kept order keeps its danger, but its outcome and where it left him are what happened this time. As in a real game, one that was too late stays so, even if a new letter saves him.
+- B forgets the practice game, and returns to the real game's replay, paused where it was last left, however many times T was pressed. It works throughout a practice game and its replay, even just after the fall or while the terminal is too small.
+- L, T and B work with or without Shift, and do nothing elsewhere.
