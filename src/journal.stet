@@ -18,12 +18,15 @@ pub data Order {
 }
 
 pub type Journal {
+  pub readonly seed: Int,
   pub readonly opening: Game,
   pub readonly game: Game,
   pub readonly orders: List<Order> = [],
   // the opening, and the game after each order or tick
   pub readonly history: ProofOnly<List<Game>>,
 }
+  // The seed is enough to play the game again.
+  claim identical(@opening, Game.new(@seed))
   // Every letter that was mailed has its entry, in mailing order.
   claim @orders.size == @game.post.mailed_count
   claim every index, order in @orders { order.letter.number == index + 1 }
@@ -86,7 +89,7 @@ fn after_tick(take game: Game) -> Game? {
 
 pub fn Journal.new(seed: Int) -> Journal {
   game = Game.new(seed)
-  Journal { opening: game, game, history: proof_only([game]) }
+  Journal { seed, opening: game, game, history: proof_only([game]) }
 }
 
 pub fn Journal.mail(edit self, direction: Direction, service: Service) {

@@ -44,8 +44,6 @@ pub fn page(content: fn(Scale)) -> Bool {
 }
 
 pub fn around_board(game: Game, scale: Scale, spotlight: Move?, sidebar: fn()) {
-  header(game)
-  ui.label("")
   ui.row(height: :fixed(scale.board_rows()), gap: 1, () => {
     ui.canvas(width: :fixed(scale.board_columns()), (edit frame) => {
       board_view.draw(edit frame, game, scale, spotlight)
@@ -55,7 +53,7 @@ pub fn around_board(game: Game, scale: Scale, spotlight: Move?, sidebar: fn()) {
   })
 }
 
-fn header(game: Game) {
+pub fn header(game: Game, subtitle: Str = "") {
   ui.row(gap: 3, () => {
     ui.label("  THE KING BY POST", style: look.royal)
     ui.spacer()
@@ -64,6 +62,8 @@ fn header(game: Game) {
     ui.label("Time {clock_text(game.now())}")
     ui.label("{look.stamp_symbol} Stamps {game.stamps} ", style: look.service_style(:express))
   })
+
+  ui.label("  {subtitle}", style: look.muted)
 }
 
 pub fn epitaph(fatal: Move) {

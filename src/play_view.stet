@@ -18,6 +18,7 @@ const postbag_full_text = "The postbag is full."
 pub fn show(edit desk: Desk, scale: Scale, best_time: Tick?) {
   if not desk.game().is_over() { handle_events(edit desk) }
 
+  layout.header(desk.game())
   layout.around_board(desk.game(), scale, spotlight: desk.game().fatal_move, () => {
     letters_panel(desk.game())
     moves_panel(desk.game())

@@ -31,6 +31,7 @@ pub fn show(edit replay: Replay, scale: Scale) {
 
   danger = replay.current_order()?.danger
   pending = replay.game.army.coming_moves().first_where(move => danger == some(move))
+  layout.header(replay.game, subtitle: "Seed {replay.journal.seed}")
   layout.around_board(replay.game, scale, spotlight: replay.game.fatal_move else pending, () => {
     orders_panel(replay)
   })

@@ -172,3 +172,14 @@ test "Enter starts a new game" {
   player.press("\rw")
   expect player.sees("Tick 0") and player.sees("#1 ↑ to e5 in 4")
 }
+
+test "every replay shows its whole seed, on the smallest screen" {
+  seed = each(1, -7, Int.min_value(), Int.max_value())
+  var player = Player.at_title((80, 22), seed)
+  for shown in [seed, seed +% 1] {
+    player.press("\r")
+    expect not player.sees("Seed")
+    player.wait_for("Replay")
+    expect player.sees("Seed {shown} ")
+  }
+}
