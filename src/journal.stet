@@ -75,13 +75,13 @@ pub spec fn leads_to(before: Game, after: Game, orders: [Order]) -> Bool {
 }
 
 // These two are for claims, which can't call a method that edits.
-fn after_mailing(take game: Game, direction: Direction, service: Service) -> Game? {
+pub fn after_mailing(take game: Game, direction: Direction, service: Service) -> Game? {
   if game.is_over() { return none }
   _ = game.mail(direction, service) catch _ { return none }
   game
 }
 
-fn after_tick(take game: Game) -> Game? {
+pub fn after_tick(take game: Game) -> Game? {
   if game.is_over() { return none }
   game.tick()
   game
