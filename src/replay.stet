@@ -2,15 +2,42 @@
 // one step, so that orders mailed together are still seen one at a time.
 import ./game { Game }
 import ./journal { Journal, Order }
+import ./rescue { Choice, is_way_out, ways_out }
+
+// His last chance is at most this many ticks before the fall.
+pub const hindsight_ticks = 20
+
+// The ways out are those of the step that the replay is at.
+pub type Verdict = last_chance(List<Choice>) | no_chance
 
 pub type Replay {
   pub readonly journal: Journal,
   pub readonly game: Game,  // as it stood at this step
   pub readonly is_playing: Bool = true,
+  pub readonly verdict: Verdict? = none,  // from when it's asked for until the replay next moves
 }
   // It always shows the game that was played, just as that stood after as many steps.
   claim identical(@journal.history.get(@game.now() + @game.post.mailed_count), some(@game))
   claim every method { identical(@journal, old @journal) }
+  // The ways out are just those that save him from here, and no later step has one.
+  claim if @verdict is some(:last_chance(ways)) {
+    not ways.is_empty()
+      and @game.now() >= @journal.game.now() - 20
+      and (every choice: Choice {
+        ways.has(choice) == is_way_out(choice, @game, @journal.game.now())
+      })
+      and is_doomed_from(@journal, @game.now() + @game.post.mailed_count + 1)
+  }
+  claim if @verdict is some(:no_chance) { is_doomed_from(@journal, 0) }
+
+// Whether, in his last 20 ticks, no step from this position on has a way out.
+spec fn is_doomed_from(journal: Journal, position: Int) -> Bool {
+  every steps, past in journal.history {
+    if steps >= position and past.now() >= journal.game.now() - 20 {
+      every choice: Choice { not is_way_out(choice, past, journal.game.now()) }
+    }
+  }
+}
 
 pub fn Replay.new(take journal: Journal) -> Replay {
   claim identical(result.journal, journal) and result.position() == 0
@@ -40,6 +67,7 @@ pub fn Replay.is_at_order(self) -> Bool {
 pub fn Replay.advance(edit self) {
   claim @position() == min(old @position() + 1, @length())
 
+  if @position() < @length() { @verdict = none }
   if @next_order() is some(next) and next.mailed_at == @game.now() {
     _ = @game.mail(next.letter.direction, next.letter.service) catch _ {
       panic("the same letter was accepted in the game")
@@ -63,10 +91,12 @@ pub fn Replay.seek(edit self, position: Size) {
 
   claim @position() == position
 
-  if position < @position() { @game = @journal.opening }
+  if position < @position() { (@game, @verdict) = (@journal.opening, none) }
   while @position() < position { @advance() }
   @is_playing = false
 }
+
+pub fn Replay.pause(edit self) { @is_playing = false }
 
 pub fn Replay.step_back(edit self) { @seek(max(@position() - 1, 0)) }
 
@@ -84,4 +114,35 @@ pub fn Replay.to_next_order(edit self) {
   }
 
   @seek(@next_order().map(position_of) else @length())
+}
+
+// Goes to the latest step with a way out, if there is one, and pauses.
+pub fn Replay.to_last_chance(edit self) {
+  claim @verdict is not none and not @is_playing
+  claim if @verdict is some(:no_chance) { @position() == old @position() }
+
+  @pause()
+  (position, ways) = find_last_chance(@journal) else {
+    @verdict = :no_chance
+    return
+  }
+
+  @seek(position)
+  @verdict = :last_chance(ways)
+}
+
+// Returns its position, and its ways out. This goes forward, since each step back would start over.
+fn find_last_chance(journal: Journal) -> (Size, List<Choice>)? {
+  fall = journal.game.now()
+  var scout = Replay.new(journal), latest: (Size, List<Choice>)? = none
+  while scout.position() < scout.length() {
+    if fall - scout.game.now() <= hindsight_ticks {
+      ways = ways_out(scout.game, fall)
+      if not ways.is_empty() { latest = (scout.position(), ways) }
+    }
+
+    scout.advance()
+  }
+
+  latest
 }

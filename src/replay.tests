@@ -1,7 +1,7 @@
 import random
 import ./adviser { advise }
 import ./board { Direction }
-import ./post { PostbagFull }
+import ./post { PostbagFull, Service }
 
 // Plays a careful game with some stray letters. Returns its journal, and the game at each step.
 // A letter that's refused isn't a step.
@@ -77,3 +77,74 @@ test "a replay that has ended plays again from the start" {
   replay.toggle_playing()
   expect replay.is_playing and replay.position() == 0
 }
+
+// Plays the whole game again from its seed, with the first `kept` orders and then this choice,
+// which is made on the tick `now`.
+fn would_have_lived(journal: Journal, kept: Size, now: Int, choice: Choice) -> Bool {
+  var letters = journal.orders[..kept].map(order => {
+    (order.mailed_at, order.letter.direction, order.letter.service)
+  })
+
+  if choice is :mail(direction, service) { letters.push((now, direction, service)) }
+  var game = Game.new(journal.seed)
+  for tick in 0..journal.game.now() {
+    for (mailed_at, direction, service) in letters {
+      if mailed_at == tick {
+        _ = game.mail(direction, service) catch _ { return false }
+      }
+    }
+
+    game.tick()
+    if game.is_over() { return false }
+  }
+
+  true
+}
+
+// A slow, plain version. It returns the tick, the number of orders by then, and the ways out.
+fn plain_last_chance(journal: Journal, ticks: Int = 20) -> (Int, Size, List<Choice>)? {
+  var choices: List<Choice> = [:mail_nothing]
+  for service in Service.all {
+    for direction in Direction.all { choices.push(:mail(direction, service)) }
+  }
+
+  fall = journal.game.now()
+  for now in reverse max(fall - ticks, 0)..fall {
+    earlier = journal.orders.count(order => order.mailed_at < now)
+    for kept in reverse earlier..=journal.orders.count(order => order.mailed_at <= now) {
+      ways = choices.filter(choice => would_have_lived(journal, kept, now, choice))
+      if not ways.is_empty() { return (now, kept, ways) }
+    }
+  }
+
+  none
+}
+
+fn expect_right_verdict(journal: Journal) {
+  var replay = Replay.new(journal)
+  replay.advance()
+  replay.to_last_chance()
+  expect not replay.is_playing
+  if plain_last_chance(journal) is some((now, kept, ways)) {
+    expect replay.game.now() == now and replay.game.post.mailed_count == kept
+    expect replay.verdict == some(:last_chance(ways))
+  } else {
+    expect replay.verdict == some(:no_chance) and replay.position() == 1
+  }
+}
+
+test "the last chance of a game of random letters is the plain version's" (seed: Int) {
+  var journal = Journal.new(seed), rng = random.stream(seed, 1)
+  while not journal.game.is_over() {
+    for _ in 0..[0, 0, 0, 1, 2, 7][rng.below(6)] {
+      service: Service = if rng.chance(0.1) { :express } else { :ordinary }
+      journal.mail(Direction.all[rng.below(8)], service) catch _ { continue }
+    }
+
+    journal.tick()
+  }
+
+  expect_right_verdict(journal)
+}
+
+test "so is that of a long, careful game" { expect_right_verdict(played(each(0..3)).0) }
