@@ -1,4 +1,5 @@
-// Which keys mail which orders.
+// Which keys mail which orders, and how a command's letter is read.
+import extra/term_ui as ui
 import extra/tui { Event, Key }
 import ./board { Direction }
 import ./post { Service }
@@ -25,4 +26,9 @@ pub fn order_for(event: Event) -> (Direction, Service)? {
     :key(key, :plain) => (try direction_of(key), :ordinary)
     else => none
   }
+}
+
+// A command's letter works with or without Shift.
+pub fn is_letter_pressed(capital: Char) -> Bool {
+  ui.is_pressed(:char(capital.lower_ascii())) or ui.is_pressed(:char(capital))
 }

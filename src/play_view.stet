@@ -33,7 +33,7 @@ pub fn show(edit desk: Desk, scale: Scale, best_time: Tick?) {
 }
 
 fn handle_events(edit desk: Desk) {
-  if ui.is_pressed(:char('p')) or ui.is_pressed(:char('P')) { desk.toggle_pause() }
+  if keys.is_letter_pressed('P') { desk.toggle_pause() }
   if desk.is_paused { return desk.metronome.stop(ui.elapsed()) }
 
   ui.intercept_keys(event => mail_for_key(edit desk, event))

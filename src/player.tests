@@ -3,6 +3,7 @@ import extra/term_ui as ui
 import ./adviser { advise }
 import ./app { App }
 import ./game { Game }
+import ./replay { Replay }
 import ./view
 
 pub data Player { app: App, session: ui.Session, screen: Text = "" }
@@ -24,6 +25,11 @@ pub fn Player.game(self) -> Game {
   desk.game()
 }
 
+pub fn Player.replay(self) -> Replay {
+  :replaying(replay) = @app.screen else panic("no replay is on the screen")
+  replay
+}
+
 pub fn Player.render(edit self) {
   frame = @session.render((edit provider) => with ui.View = edit provider { view.show(edit @app) })
   @screen = frame.text()
@@ -32,6 +38,13 @@ pub fn Player.render(edit self) {
 pub fn Player.press(edit self, keys: Str) {
   @session.send_keys(keys)
   @render()
+}
+
+// Presses these keys, and waits a tick for each full stop.
+pub fn Player.play(edit self, script: Str) {
+  for key in script.chars {
+    if key == '.' { @wait(1) } else { @press("{key}") }
+  }
 }
 
 pub fn Player.wait(edit self, ticks: Int) {

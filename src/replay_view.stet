@@ -1,11 +1,15 @@
 // The screen and the keys of the replay, which shows each order beside its danger.
 import extra/term_ui as ui
 import extra/tui { Style }
+import ./board { Direction }
 import ./board_view { Scale }
 import ./journal { Order, Outcome }
+import ./keys
 import ./layout
 import ./look
-import ./replay { Replay }
+import ./post { Service, Tick }
+import ./replay { Replay, Verdict, hindsight_ticks }
+import ./rescue { Choice }
 
 // The replay hurries through the ticks, and lingers on each order.
 const time_per_tick = 200ms
@@ -34,6 +38,7 @@ pub fn show(edit replay: Replay, scale: Scale) {
   layout.header(replay.game, subtitle: "Seed {replay.journal.seed}")
   layout.around_board(replay.game, scale, spotlight: replay.game.fatal_move else pending, () => {
     orders_panel(replay)
+    ui.label(" L last chance", style: look.muted)  // The footer has no room for more.
   })
 
   caption(replay)
@@ -49,6 +54,7 @@ fn handle_events(edit replay: Replay) {
   if ui.is_pressed(:down) { replay.to_next_order() }
   if ui.is_pressed(:home) { replay.seek(0) }
   if ui.is_pressed(:end) { replay.seek(replay.length()) }
+  if keys.is_letter_pressed('L') { replay.to_last_chance() }
 
   delay = if replay.is_at_order() { time_per_order } else { time_per_tick }
   if replay.is_playing and ui.after("step {replay.position()}", delay) { replay.advance() }
@@ -80,6 +86,7 @@ fn order_rows(orders: [Order], current: Size, rows: Size) {
 }
 
 fn caption(replay: Replay) {
+  if replay.verdict is some(verdict) { return verdict_caption(verdict, replay.game.now()) }
   if replay.game.fatal_move is some(move) { return layout.epitaph(move) }
   order = replay.current_order() else return ui.label("The king waits for his first letter.")
 
@@ -101,4 +108,28 @@ fn caption(replay: Replay) {
     "{relation} the {move.piece}'s {move.from}-{move.to}, due at tick {move.due}: {outcome_text(order.outcome)}.",
     style: outcome_style(order.outcome),
   )
+}
+
+fn verdict_caption(verdict: Verdict, now: Tick) {
+  match verdict {
+    :last_chance(ways) => {
+      ui.label("His last chance was at tick {now}.", style: look.royal)
+      ui.label(ways_out_text(ways), style: look.good)
+    }
+    :no_chance => ui.label(
+      "No one letter could have saved him in his last {hindsight_ticks} ticks.",
+      style: look.royal,
+    )
+  }
+}
+
+fn ways_out_text(ways: [Choice]) -> Text {
+  var groups = List<Text>()
+  if ways.has(:mail_nothing) { groups.push("mail nothing") }
+  for (service, name) in [(Service.ordinary, "post"), (:express, "express")] {
+    arrows = Direction.all.filter(way => ways.has(:mail(way, service))).map(look.arrow)
+    if not arrows.is_empty() { groups.push("by {name} {arrows.join(" ")}") }
+  }
+
+  "Ways out: {groups.join("; ")}."
 }

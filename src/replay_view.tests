@@ -183,3 +183,91 @@ test "every replay shows its whole seed, on the smallest screen" {
     expect player.sees("Seed {shown} ")
   }
 }
+
+test "L goes to his last chance, pauses, and lists the ways out" {
+  (script, fall, tick, orders, ways) = each(
+    ("", "e4", 18, 0, "by express ↑ ↗ → ↘ ↓ ↙ ← ↖"),
+    ("xxx", "e1", 18, 3, "by express ↑ ↗ → ← ↖"),
+    ("WX", "e4", 15, 2, "by post ↑ ↗ → ↘ ↓ ↙ ← ↖"),
+    ("WX......adawwe", "e7", 6, 7, "mail nothing; by post ↑ → ↘ ↓ ↙ ← ↖"),
+  )
+  var player = Player.in_game()
+  player.play(script)
+  player.wait_for("takes the king on {fall}.")
+  player.wait_for("Replay")
+  player.press(each("l", "L", "\x1b[Fl", "ll", "\x1b[108;2u"))
+  player.wait(4)
+  expect player.sees("His last chance was at tick {tick}. Ways out: {ways}. Space play")
+  expect player.sees("Tick {tick} ") and player.replay().game.post.mailed_count == orders
+}
+
+test "the usual caption is back once the replay moves, even if it then returns" {
+  var player = watching_replay("", at_tick: 0)
+  player.press("l{each("\x1b[D", "\x1b[C\x1b[D", "\x1b[D\x1b[C", "\x1b[A", "\x1b[H")}")
+  expect player.sees("The king waits for his first letter.") and not player.sees("Ways out")
+}
+
+test "after Space, the ways out stay until the replay takes its next step" {
+  var player = watching_replay("", at_tick: 0)
+  player.press("l ")
+  expect player.sees("Ways out")
+  player.spend(200ms)
+  expect player.sees("The rook takes the king") and not player.sees("Ways out")
+}
+
+test "the longest list of ways out fits the smallest screen" {
+  var ways: List<Choice> = [:mail_nothing]
+  for direction in reverse Direction.all {
+    for service in reverse Service.all { ways.push(:mail(direction, service)) }
+  }
+
+  text = ways_out_text(ways)
+  expect text == "Ways out: mail nothing; by post ↑ ↗ → ↘ ↓ ↙ ← ↖; by express ↑ ↗ → ↘ ↓ ↙ ← ↖."
+  expect text.char_count() <= 80
+}
+
+// Follows the adviser until this tick, and then plays a script that ends with the king's fall. It
+// takes a late wave and a lot of luck to be doomed for 20 ticks, so the scripts were searched for.
+fn after_long_game(seed: Int, advised_ticks: Int, script: Str) -> Player {
+  var player = Player.at_title((80, 22), seed)
+  player.press("\r")
+  for _ in 0..advised_ticks {
+    player.take_advice()
+    player.wait(1)
+  }
+
+  player.play(script)
+  expect player.game().is_over()
+  player.wait_for("Replay")
+  player
+}
+
+const no_chance = "No one letter could have saved him in his last 20 ticks."
+
+test "a way out 20 ticks before the fall is his last chance" {
+  var player = after_long_game(3005, 365, "ceeeAe.e...ee...eeee.")
+  player.press("l")
+  expect player.replay().journal.game.now() == 373
+  expect player.sees("His last chance was at tick 353.")
+}
+
+test "a way out 21 ticks before the fall isn't, so L pauses where it is and says so" {
+  var player = after_long_game(1117, 365, ".qqqqaa....qdq.q.c.")
+  player.spend(400ms)
+  position = player.replay().position()
+  player.press("l")
+  player.wait(4)
+  expect player.sees(no_chance) and player.sees("Replay, paused")
+  expect position > 0 and player.replay().position() == position
+
+  // A key that moves nothing leaves the words.
+  player.press("\x1b[Fl\x1b[C\x1b[F\x1b[B")
+  expect player.sees(no_chance)
+  player.press("\x1b[D")
+  expect not player.sees(no_chance)
+
+  // The way out is at tick 352, before that tick's order.
+  var replay = Replay.new(player.replay().journal)
+  while replay.game.now() < 352 { replay.advance() }
+  expect replay.journal.game.now() == 373 and not rescue.ways_out(replay.game, 373).is_empty()
+}
