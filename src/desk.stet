@@ -4,6 +4,7 @@ import ./game { Game, NoStamps }
 import ./journal { Journal, has_mailed }
 import ./metronome { Metronome }
 import ./post { PostbagFull, Service, Tick }
+import ./replay { Replay }
 
 const remark_ticks = 6
 
@@ -14,6 +15,8 @@ pub type Desk {
   // The next letter goes by express. This is for terminals that don't report Shift with an arrow.
   pub readonly is_stamp_ready: Bool = false,
   pub readonly is_paused: Bool = false,
+  // The clock of a game that was taken over waits for a letter, or for P.
+  pub readonly is_waiting: Bool = false,
   pub metronome: Metronome = Metronome.new(),
   last_remark: (Remark, Tick)? = none,
 }
@@ -22,8 +25,31 @@ pub type Desk {
   claim every method except [mail, tick] { identical(@journal, old @journal) }
   claim every method except [mail, toggle_stamp] { @is_stamp_ready == old @is_stamp_ready }
   claim every method except [toggle_pause] { @is_paused == old @is_paused }
+  claim every method except [mail, toggle_pause] { @is_waiting == old @is_waiting }
+  claim not (@is_paused and @is_waiting)
 
 pub fn Desk.new(seed: Int) -> Desk { Desk { journal: Journal.new(seed) } }
+
+// Plays the game again as far as the replay's step. So the record and the news are as they were
+// then, and know nothing of what came later.
+pub fn Desk.taking_over(replay: Replay) -> Desk {
+  claim identical(result.journal.game, replay.game) and result.journal.seed == replay.journal.seed
+  claim identical(result.journal.history, replay.journal.history[..replay.position() + 1])
+  claim result.is_waiting and not result.is_stamp_ready
+
+  var desk = Desk.new(replay.journal.seed)
+  for _ in 0..replay.position() {
+    next = replay.journal.orders.get(desk.journal.orders.size)
+    if next is some(order) and order.mailed_at == desk.game().now() {
+      desk.mail(order.letter.direction, order.letter.service)
+    } else {
+      desk.tick()
+    }
+  }
+
+  desk.is_waiting = true
+  desk
+}
 
 pub fn Desk.game(self) -> read Game { @journal.game }
 
@@ -32,10 +58,11 @@ pub fn Desk.remark(self) -> Remark? {
   if @game().now() - made_at < remark_ticks { remark } else { none }
 }
 
+// If the clock is waiting, this starts it instead.
 pub fn Desk.toggle_pause(edit self) {
-  claim @is_paused != old @is_paused
+  claim @is_paused == not (old @is_paused or old @is_waiting) and not @is_waiting
 
-  @is_paused = not @is_paused
+  if @is_waiting { @is_waiting = false } else { @is_paused = not @is_paused }
 }
 
 pub fn Desk.toggle_stamp(edit self) {
@@ -65,6 +92,7 @@ pub fn Desk.mail(edit self, direction: Direction, service: Service) {
   }
 
   claim not @is_stamp_ready
+  claim @is_waiting == (old @is_waiting and (old @journal.game).refuses(asked))
 
   @journal.mail(direction, if @is_stamp_ready { :express } else { service }) catch refusal {
     match refusal {
@@ -74,10 +102,11 @@ pub fn Desk.mail(edit self, direction: Direction, service: Service) {
   }
 
   @is_stamp_ready = false
+  @is_waiting = false
 }
 
 pub fn Desk.tick(edit self) {
-  proved require not @is_paused
+  proved require not @is_paused and not @is_waiting
 
   claim @game().now() == old @game().now() + 1 and @journal.orders.size == old @journal.orders.size
 

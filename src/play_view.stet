@@ -38,7 +38,7 @@ fn handle_events(edit desk: Desk) {
 
   ui.intercept_keys(event => mail_for_key(edit desk, event))
   if ui.is_pressed(:char(' ')) { desk.toggle_stamp() }
-  if is_tick_due(edit desk.metronome) { desk.tick() }
+  if not desk.is_waiting and is_tick_due(edit desk.metronome) { desk.tick() }
 }
 
 // `ui.every` would start the tick afresh after a pause, so each wait has a timer of its own.

@@ -1,0 +1,77 @@
+import random { Rng }
+import ./journal { Order }
+import ./referee { refereed_tick }
+
+// Mails a few random letters, some of which may be refused, and lets a tick pass.
+fn play_a_tick(edit desk: Desk, edit rng: Rng) {
+  for _ in 0..[0, 0, 0, 1, 2, 7][rng.below(6)] {
+    desk.mail(Direction.all[rng.below(8)], if rng.chance(0.1) { :express } else { :ordinary })
+  }
+
+  if desk.is_waiting { desk.toggle_pause() }
+  var refereed = copy desk.game()
+  refereed_tick(edit refereed)
+  desk.tick()
+  expect desk.game().king == refereed.king and desk.game().army == refereed.army
+}
+
+// The replay of a random game, paused at a random step before the fall.
+fn random_replay(seed: Int, edit rng: Rng) -> Replay {
+  var desk = Desk.new(seed)
+  while not desk.game().is_over() { play_a_tick(edit desk, edit rng) }
+
+  var replay = Replay.new(desk.journal)
+  replay.seek(rng.below(replay.length()))
+  replay
+}
+
+// Mails each of these orders on its tick, and goes on until the king falls.
+fn repeat_orders(edit desk: Desk, orders: [Order]) {
+  if desk.is_waiting { desk.toggle_pause() }
+  for order in orders {
+    while desk.game().now() < order.mailed_at { desk.tick() }
+    desk.mail(order.letter.direction, order.letter.service)
+  }
+
+  while not desk.game().is_over() { desk.tick() }
+}
+
+test "from wherever it's taken over, the same letters give the same game" (seed: Int) {
+  var rng = random.stream(seed, 1)
+  replay = random_replay(seed, edit rng)
+  var desk = Desk.taking_over(replay)
+  expect desk.game().route() == replay.game.route() and desk.game().army == replay.game.army
+
+  repeat_orders(edit desk, replay.journal.orders[replay.game.post.mailed_count..])
+  expect desk.journal.orders == replay.journal.orders
+  expect desk.game().army == replay.journal.game.army
+  expect desk.game().fatal_move == replay.journal.game.fatal_move
+}
+
+test "with other letters, the record is that of a real game with those letters" (seed: Int) {
+  var rng = random.stream(seed, 1)
+  replay = random_replay(seed, edit rng)
+  var desk = Desk.taking_over(replay), real = Desk.new(seed)
+  while not desk.game().is_over() { play_a_tick(edit desk, edit rng) }
+
+  repeat_orders(edit real, desk.journal.orders)
+  expect desk.journal.orders == real.journal.orders
+  for index, order in replay.journal.orders[..replay.game.post.mailed_count] {
+    kept = desk.journal.orders[index]
+    expect kept == Order { ..order, outcome: kept.outcome, reached: kept.reached }
+  }
+}
+
+test "the news of the time comes back, but no readied stamp and no refusal" {
+  var desk = Desk.new(1)
+  for _ in 0..3 { desk.mail(:north_east, :ordinary) }
+  for _ in 0..4 { desk.tick() }
+  desk.toggle_stamp()
+  for direction in [Direction.west, :west, :west] { desk.mail(direction, :express) }
+  expect desk.remark() == :no_stamps
+
+  var replay = Replay.new(desk.journal)
+  replay.seek(each(7, 9))
+  taken = Desk.taking_over(replay)
+  expect taken.remark() == :captured(:rook) and not taken.is_stamp_ready
+}
