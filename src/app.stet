@@ -5,11 +5,32 @@ import ./replay { Replay }
 
 pub type Screen = title | playing(Desk) | replaying(Replay)
 
-pub type App { pub screen: Screen = :title, pub readonly best_time: Tick? = none, next_seed: Int }
+pub type App {
+  pub screen: Screen = :title,
+  pub readonly best_time: Tick? = none,
+  next_seed: Int,
+  real_replay: Replay? = none,  // set aside for as long as the screen shows practice
+}
+  // Only a new real game uses up a seed, and only the end of a real one sets the best time.
+  claim every method except [start_game] { @next_seed == old @next_seed }
+  claim every method except [start_replay] { @best_time == old @best_time }
+  claim every method {
+    if old @real_replay is not none { @best_time == old @best_time }
+  }
+  // Nothing touches the real game's replay while it's set aside.
+  claim every method except [start_game] {
+    if old @real_replay is not none { identical(@real_replay, old @real_replay) }
+  }
 
 pub fn App.new(seed: Int) -> App { App { next_seed: seed } }
 
+pub fn App.is_practice(self) -> Bool { @real_replay is not none }
+
 pub fn App.start_game(edit self) {
+  claim @screen is :playing(desk) and desk.journal.seed == old @next_seed and not @is_practice()
+  claim @next_seed == old @next_seed +% 1
+
+  @real_replay = none
   @screen = :playing(Desk.new(@next_seed))
   @next_seed = @next_seed +% 1
 }
@@ -23,8 +44,30 @@ pub fn App.start_replay(edit self) {
   claim old @screen is :playing(played)
     and @screen is :replaying(replay)
     and identical(replay.journal, played.journal)
+  claim @is_practice() == old @is_practice()
 
   :playing(desk) = @screen else panic("a replay only follows a game")
-  @best_time = max(@best_time else 0, desk.game().now())
+  if not @is_practice() { @best_time = max(@best_time else 0, desk.game().now()) }
   @screen = :replaying(Replay.new(desk.journal))
+}
+
+// Starts a practice game from the replay's step, unless the king has fallen there.
+pub fn App.take_over(edit self) {
+  claim old @screen is :replaying(shown)
+    and if shown.game.is_over() {
+      identical(self, old self)
+    } else {
+      @screen is :playing(desk)
+        and identical(desk.journal.game, shown.game)
+        and desk.is_waiting
+        and @real_replay is some(real)
+        and (old @is_practice() or real.is_paused_copy_of(shown))
+    }
+
+  :replaying(replay) = edit @screen else panic("only a replay can be taken over")
+  if replay.game.is_over() { return }
+
+  replay.pause()
+  if @real_replay is none { @real_replay = replay }
+  @screen = :playing(Desk.taking_over(replay))
 }

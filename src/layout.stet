@@ -53,10 +53,10 @@ pub fn around_board(game: Game, scale: Scale, spotlight: Move?, sidebar: fn()) {
   })
 }
 
-pub fn header(game: Game, subtitle: Str = "") {
+pub fn header(game: Game, is_practice: Bool, subtitle: Str = "") {
+  title = if is_practice { "  THE KING BY POST  PRACTICE" } else { "  THE KING BY POST" }
   ui.row(gap: 3, () => {
-    ui.label("  THE KING BY POST", style: look.royal)
-    ui.spacer()
+    ui.label(title, style: look.royal, width: :fill)
     ui.label("Wave {game.wave()}")
     ui.label("Tick {game.now()}")
     ui.label("Time {clock_text(game.now())}")

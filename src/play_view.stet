@@ -15,17 +15,19 @@ const stamp_ready_text = "The next letter goes by express."
 const no_stamps_text = "You have no stamps, so nothing goes by express."
 const postbag_full_text = "The postbag is full."
 
-pub fn show(edit desk: Desk, scale: Scale, best_time: Tick?) {
+pub fn show(edit desk: Desk, scale: Scale, is_practice: Bool, best_time: Tick?) {
   if not desk.game().is_over() { handle_events(edit desk) }
 
-  layout.header(desk.game())
+  layout.header(desk.game(), is_practice)
   layout.around_board(desk.game(), scale, spotlight: desk.game().fatal_move, () => {
     letters_panel(desk.game())
     moves_panel(desk.game())
   })
 
   status_line(desk)
-  if best_time is some(ticks) {
+  if desk.is_waiting {
+    ui.label("The clock waits for your first letter, or for P.", style: look.royal)
+  } else if best_time is some(ticks) {
     ui.label("Your best time is {layout.clock_text(ticks)}.", style: look.muted)
   }
 

@@ -98,6 +98,11 @@ pub fn Replay.seek(edit self, position: Size) {
 
 pub fn Replay.pause(edit self) { @is_playing = false }
 
+pub spec fn Replay.is_paused_copy_of(self, other: Replay) -> Bool {
+  identical((@journal, @game, @verdict), (other.journal, other.game, other.verdict))
+    and not @is_playing
+}
+
 pub fn Replay.step_back(edit self) { @seek(max(@position() - 1, 0)) }
 
 pub fn Replay.step_forward(edit self) { @seek(min(@position() + 1, @length())) }

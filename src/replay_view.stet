@@ -30,15 +30,15 @@ table outcome_style(outcome: Outcome) -> Style {
   :too_late or :struck                   => look.danger
 }
 
-pub fn show(edit replay: Replay, scale: Scale) {
+pub fn show(edit replay: Replay, scale: Scale, is_practice: Bool) {
   handle_events(edit replay)
 
   danger = replay.current_order()?.danger
   pending = replay.game.army.coming_moves().first_where(move => danger == some(move))
-  layout.header(replay.game, subtitle: "Seed {replay.journal.seed}")
+  layout.header(replay.game, is_practice, subtitle: "Seed {replay.journal.seed}")
   layout.around_board(replay.game, scale, spotlight: replay.game.fatal_move else pending, () => {
     orders_panel(replay)
-    ui.label(" L last chance", style: look.muted)  // The footer has no room for more.
+    ui.label(" L last chance · T take over", style: look.muted)  // The footer has no room for more.
   })
 
   caption(replay)

@@ -2,6 +2,7 @@
 import extra/term_ui as ui
 import ./app { App }
 import ./board_view { Scale }
+import ./keys
 import ./layout
 import ./play_view
 import ./replay_view
@@ -19,10 +20,12 @@ pub fn show(edit app: App) {
 fn show_screen(edit app: App, scale: Scale) {
   if app.has_king_just_fallen() and ui.after("mourning", mourning_time) { app.start_replay() }
   if app.screen is not :playing(_) and ui.is_pressed(:enter) { app.start_game() }
+  if app.screen is :replaying(_) and keys.is_letter_pressed('T') { app.take_over() }
 
+  is_practice = app.is_practice()
   match edit app.screen {
     :title => title_view.show()
-    :playing(desk) => play_view.show(edit desk, scale, app.best_time)
-    :replaying(replay) => replay_view.show(edit replay, scale)
+    :playing(desk) => play_view.show(edit desk, scale, is_practice, app.best_time)
+    :replaying(replay) => replay_view.show(edit replay, scale, is_practice)
   }
 }
