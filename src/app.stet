@@ -18,7 +18,7 @@ pub type App {
     if old @real_replay is not none { @best_time == old @best_time }
   }
   // Nothing touches the real game's replay while it's set aside.
-  claim every method except [start_game] {
+  claim every method except [start_game, end_practice] {
     if old @real_replay is not none { identical(@real_replay, old @real_replay) }
   }
 
@@ -70,4 +70,12 @@ pub fn App.take_over(edit self) {
   replay.pause()
   if @real_replay is none { @real_replay = replay }
   @screen = :playing(Desk.taking_over(replay))
+}
+
+// Forgets the practice game, and returns to the real game's replay.
+pub fn App.end_practice(edit self) {
+  claim @screen is :replaying(replay) and identical(old @real_replay, some(replay))
+  claim not @is_practice()
+
+  @screen = :replaying(@real_replay.take() else panic("only practice sets a replay aside"))
 }

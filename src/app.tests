@@ -1,4 +1,5 @@
 // Practice, as the player meets it.
+import random
 import ./notation { at }
 import ./player { Player }
 
@@ -148,4 +149,92 @@ test "the header of a long practice game fits the smallest screen" {
   player.wait_for("Replay")
   player.press("lt")
   expect player.sees("THE KING BY POST PRACTICE Wave") and not player.sees("…")
+}
+
+test "B returns to the real game's replay, however many times it was taken over" {
+  var player = after_fourth_letter()
+  player.press("{home}tp{each("b", "B")}")
+  player.wait(4)
+  expect not player.sees("PRACTICE") and player.sees("Replay, paused") and player.sees("Tick 2 ")
+  expect player.sees("> #3 ") and not player.sees("#4") and player.sees("at tick 10: struck him.")
+
+  // The same letters on the same ticks give the same game.
+  player.press("{home}tp")
+  player.play("..www")
+  player.expect_fall("e7", 10)
+}
+
+test "B works while waiting, playing or paused, just after the fall, and in the replay" {
+  (script, sign) = each(
+    ("", waiting),
+    ("D.", "Tick 19 "),
+    ("pp", "Paused."),
+    ("p...", "takes the king"),
+    ("p.........", "Replay"),
+  )
+  var player = after_real_game("")
+  player.press("l")
+  real = player.screen
+  player.play("t{script}")
+  expect player.sees(sign) and player.sees("B back") and player.sees("Esc quit")
+  player.press("b")
+  expect player.screen == real
+  player.wait(8)
+  expect player.screen == real
+}
+
+test "B works while the terminal is too small" {
+  var player = after_real_game("")
+  player.press("lt")
+  player.resize((40, 10))
+  player.press("b")
+  player.resize((80, 22))
+  expect player.sees("His last chance was at tick 18.")
+}
+
+test "a replay that was playing is paused when B returns to it, where it was last left" {
+  var player = after_real_game("")
+  player.press("ltb{home} ")
+  player.spend(700ms)
+  player.play("tp..b....")
+  expect player.sees("Replay, paused") and player.sees("Tick 3 ")
+}
+
+test "L, T and B do nothing elsewhere" {
+  (script, keys) = each(
+    ("", "lLtTbB"),                                 // the title
+    ("\r..", "lLtTbB"),                             // a real game
+    ("\r{".".repeat(20)}", "lLtTbB"),               // just after its fall
+    ("\r{".".repeat(26)}", "bB"),                   // its replay
+    ("\r{".".repeat(26)}lt", "lLtT"),               // a practice game
+    ("\r{".".repeat(26)}ltp.", "lLtT"),             // just after its fall
+    ("\r{".".repeat(26)}ltp........\r", "lLtTbB"),  // the next real game
+  )
+  var player = Player.at_title((80, 22)), untouched = Player.at_title((80, 22))
+  player.play("{script}{keys}")
+  untouched.play(script)
+  for _ in 0..3 {
+    expect player.screen == untouched.screen
+    player.wait(1)
+    untouched.wait(1)
+  }
+}
+
+test "no practice changes the real game's replay, the best time or the next seed" (seed: Int) {
+  set_time_limit(120s)
+  var player = after_real_game("..www"), rng = random.stream(seed, 1)
+  player.press(["l", home, down, down.repeat(3)][rng.below(4)])
+  (real, orders) = (player.screen, player.replay().journal.orders)
+  player.press("t")
+  for _ in 0..24 {
+    player.press(["t", "t", "l", "p", "x", "A", " ", "adadadad", home, down][rng.below(10)])
+    player.wait(rng.below(6))
+    expect player.sees("PRACTICE")
+  }
+
+  player.press("b")
+  expect player.screen == real and player.replay().journal.orders == orders
+  player.press("\r")
+  expect player.sees("Your best time is 0:05.")
+  expect player.app.screen is :playing(desk) and desk.journal.seed == 2
 }

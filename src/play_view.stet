@@ -31,7 +31,13 @@ pub fn show(edit desk: Desk, scale: Scale, is_practice: Bool, best_time: Tick?) 
     ui.label("Your best time is {layout.clock_text(ticks)}.", style: look.muted)
   }
 
-  layout.footer("Arrows or QWE A D ZXC mail · Shift or Space express · P pause · Esc quit")
+  layout.footer(
+    if is_practice {
+      "Arrows/QWE A D ZXC mail · Shift or Space express · P pause · B back · Esc quit"
+    } else {
+      "Arrows or QWE A D ZXC mail · Shift or Space express · P pause · Esc quit"
+    }
+  )
 }
 
 fn handle_events(edit desk: Desk) {

@@ -38,7 +38,10 @@ pub fn show(edit replay: Replay, scale: Scale, is_practice: Bool) {
   layout.header(replay.game, is_practice, subtitle: "Seed {replay.journal.seed}")
   layout.around_board(replay.game, scale, spotlight: replay.game.fatal_move else pending, () => {
     orders_panel(replay)
-    ui.label(" L last chance · T take over", style: look.muted)  // The footer has no room for more.
+
+    // The footer has no room for these keys.
+    back = if is_practice { " · B back" } else { "" }
+    ui.label(" L last chance · T take over{back}", style: look.muted)
   })
 
   caption(replay)

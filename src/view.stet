@@ -12,6 +12,7 @@ import ./title_view
 const mourning_time = 3s
 
 pub fn show(edit app: App) {
+  if app.is_practice() and keys.is_letter_pressed('B') { app.end_practice() }
   fits = layout.page(scale => show_screen(edit app, scale))
   if not fits and edit app.screen is :playing(desk) { desk.metronome.stop(ui.elapsed()) }
   if ui.is_pressed(:escape) { ui.quit() }
