@@ -38,7 +38,11 @@ pub fn Desk.taking_over(replay: Replay) -> Desk {
   claim result.is_waiting and not result.is_stamp_ready
 
   var desk = Desk.new(replay.journal.seed)
-  for _ in 0..replay.position() {
+  for steps in 0..replay.position() {
+    invariant identical(desk.journal.history, replay.journal.history[..steps + 1])
+    invariant desk.journal.seed == replay.journal.seed
+    invariant not desk.is_stamp_ready and not desk.is_paused and not desk.is_waiting
+
     next = replay.journal.orders.get(desk.journal.orders.size)
     if next is some(order) and order.mailed_at == desk.game().now() {
       desk.mail(order.letter.direction, order.letter.service)

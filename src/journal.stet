@@ -27,6 +27,7 @@ pub type Journal {
 }
   // The seed is enough to play the game again.
   claim identical(@opening, Game.new(@seed))
+  claim every method { @seed == old @seed }
   // Every letter that was mailed has its entry, in mailing order.
   claim @orders.size == @game.post.mailed_count
   claim every index, order in @orders { order.letter.number == index + 1 }
@@ -88,6 +89,8 @@ pub fn after_tick(take game: Game) -> Game? {
 }
 
 pub fn Journal.new(seed: Int) -> Journal {
+  claim result.seed == seed and identical(result.history, [Game.new(seed)])
+
   game = Game.new(seed)
   Journal { seed, opening: game, game, history: proof_only([game]) }
 }
@@ -102,6 +105,10 @@ pub fn Journal.mail(edit self, direction: Direction, service: Service) {
     has_mailed(old self, self, direction, service)
   }
 
+  claim identical(
+    after_mailing(old @game, direction, service),
+    if fails { none } else { some(@game) },
+  )
   claim if succeeds { identical(@history, old @history + [@game]) }
   claim if succeeds { @orders.size == old @orders.size + 1 }
   claim every index, order in old @orders { @orders[index] == order }
@@ -211,6 +218,7 @@ spec fn is_averted(move: Move, before: Game, after: Game) -> Bool {
 pub fn Journal.tick(edit self) {
   require not @game.is_over()
 
+  claim identical(after_tick(old @game), some(@game))
   claim identical(@history, old @history + [@game])
 
   // An order's letter and danger are settled when it's mailed.

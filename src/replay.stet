@@ -2,6 +2,7 @@
 // one step, so that orders mailed together are still seen one at a time.
 import ./game { Game }
 import ./journal { Journal, Order }
+import ./post { Tick }
 import ./rescue { Choice, is_way_out, ways_out }
 
 // His last chance is at most this many ticks before the fall.
@@ -21,19 +22,21 @@ pub type Replay {
   claim every method { identical(@journal, old @journal) }
   // The ways out are just those that save him from here, and no later step has one.
   claim if @verdict is some(:last_chance(ways)) {
-    not ways.is_empty()
-      and @game.now() >= @journal.game.now() - 20
-      and (every choice: Choice {
-        ways.has(choice) == is_way_out(choice, @game, @journal.game.now())
-      })
-      and is_doomed_from(@journal, @game.now() + @game.post.mailed_count + 1)
+    is_chance(ways, @game, @journal.game.now())
+      and is_doomed(@journal, @game.now() + @game.post.mailed_count + 1, @journal.history.size)
   }
-  claim if @verdict is some(:no_chance) { is_doomed_from(@journal, 0) }
+  claim if @verdict is some(:no_chance) { is_doomed(@journal, 0, @journal.history.size) }
 
-// Whether, in his last 20 ticks, no step from this position on has a way out.
-spec fn is_doomed_from(journal: Journal, position: Int) -> Bool {
+spec fn is_chance(ways: [Choice], game: Game, fall: Tick) -> Bool {
+  not ways.is_empty()
+    and game.now() >= fall - 20
+    and every choice: Choice { ways.has(choice) == is_way_out(choice, game, fall) }
+}
+
+// Whether, in his last 20 ticks, no step in `first..end` has a way out.
+spec fn is_doomed(journal: Journal, first: Int, end: Int) -> Bool {
   every steps, past in journal.history {
-    if steps >= position and past.now() >= journal.game.now() - 20 {
+    if first <= steps < end and past.now() >= journal.game.now() - 20 {
       every choice: Choice { not is_way_out(choice, past, journal.game.now()) }
     }
   }
@@ -123,6 +126,8 @@ pub fn Replay.to_next_order(edit self) {
 
 // Goes to the latest step with a way out, if there is one, and pauses.
 pub fn Replay.to_last_chance(edit self) {
+  require @journal.game.is_over()
+
   claim @verdict is not none and not @is_playing
   claim if @verdict is some(:no_chance) { @position() == old @position() }
 
@@ -138,9 +143,16 @@ pub fn Replay.to_last_chance(edit self) {
 
 // Returns its position, and its ways out. This goes forward, since each step back would start over.
 fn find_last_chance(journal: Journal) -> (Size, List<Choice>)? {
+  proved require journal.game.is_over()
+
+  claim is_last_chance(result, journal, journal.history.size)
+
   fall = journal.game.now()
   var scout = Replay.new(journal), latest: (Size, List<Choice>)? = none
   while scout.position() < scout.length() {
+    invariant identical(scout.journal, journal)
+    invariant is_last_chance(latest, journal, scout.position())
+
     if fall - scout.game.now() <= hindsight_ticks {
       ways = ways_out(scout.game, fall)
       if not ways.is_empty() { latest = (scout.position(), ways) }
@@ -150,4 +162,12 @@ fn find_last_chance(journal: Journal) -> (Size, List<Choice>)? {
   }
 
   latest
+}
+
+// Whether this is the last chance among the steps before `end`.
+spec fn is_last_chance(found: (Size, List<Choice>)?, journal: Journal, end: Int) -> Bool {
+  (position, ways) = found else return is_doomed(journal, 0, end)
+  journal.history.get(position) is some(past)
+    and is_chance(ways, past, journal.game.now())
+    and is_doomed(journal, position + 1, end)
 }
