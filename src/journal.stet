@@ -1,7 +1,7 @@
 // A game and its record: every order, the danger that it answered, and what came of it.
-import ./army { Move, is_announced }
+import ./army { Enemy, Move, is_announced }
 import ./board { Direction, Square }
-import ./game { Game }
+import ./game { Game, attacker_is_taken_on_its_square }
 import ./post { Letter, Service, Tick }
 import ./route { plot, visits, walk }
 
@@ -257,8 +257,18 @@ pub fn Journal.tick(edit self) {
       fate(move, @game) == fate_on_the_board(move, start, @game)
     }
   } by {
-    prove @game.news.captured.any(enemy => enemy.announced == some(move))
-      == visits(start, @game.news.delivered, move.from)
+    attacker_is_taken_on_its_square(old @game.army, start, @game.news, move)
+  }
+
+  prove every move: Move {
+    if is_announced(move, old @game.army.enemies) and fate(move, @game) is :open {
+      is_announced(move, @game.army.enemies)
+    }
+  } by {
+    attacker = Enemy { piece: move.piece, square: move.from, announced: move }
+    prove (old @game.army.enemies).has(attacker)
+    prove not @game.news.captured.has(attacker)
+    prove @game.army.enemies.has(attacker)
   }
 }
 

@@ -35,6 +35,25 @@ proof fn one_more_collection(stamps: [Square], start: Square, letters: [Letter],
   }
 }
 
+// A move's piece is among those captured just if the king stepped on the square that it's from.
+pub proof fn attacker_is_taken_on_its_square(army: Army, start: Square, news: News, move: Move) {
+  spec survivors = uncaptured(army.enemies, start, news.delivered)
+
+  require is_announced(move, army.enemies)
+  require every enemy: Enemy {
+    news.captured.has(enemy) == (army.enemies.has(enemy) and not survivors.has(enemy))
+  }
+
+  claim news.captured.any(enemy => enemy.announced == some(move))
+    == visits(start, news.delivered, move.from)
+
+  attacker = Enemy { piece: move.piece, square: move.from, announced: move }
+  prove army.enemies.has(attacker)
+  prove survivors.has(attacker) == not visits(start, news.delivered, move.from) by {
+    unfold uncaptured(army.enemies, start, news.delivered)
+  }
+}
+
 // What the march did can still be seen after the new announcements and the recruit.
 proof fn staging_keeps_the_march(survivors: Army, marched: [Enemy], game: Game) {
   spec before = survivors.enemies
