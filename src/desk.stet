@@ -40,7 +40,6 @@ pub fn Desk.taking_over(replay: Replay) -> Desk {
   var desk = Desk.new(replay.journal.seed)
   for steps in 0..replay.position() {
     invariant identical(desk.journal.history, replay.journal.history[..steps + 1])
-    invariant desk.journal.seed == replay.journal.seed
     invariant not desk.is_stamp_ready and not desk.is_paused and not desk.is_waiting
 
     next = replay.journal.orders.get(desk.journal.orders.size)

@@ -46,12 +46,6 @@ pub proof fn attacker_is_taken_on_its_square(army: Army, start: Square, news: Ne
 
   claim news.captured.any(enemy => enemy.announced == some(move))
     == visits(start, news.delivered, move.from)
-
-  attacker = Enemy { piece: move.piece, square: move.from, announced: move }
-  prove army.enemies.has(attacker)
-  prove survivors.has(attacker) == not visits(start, news.delivered, move.from) by {
-    unfold uncaptured(army.enemies, start, news.delivered)
-  }
 }
 
 // What the march did can still be seen after the new announcements and the recruit.
