@@ -1,6 +1,6 @@
 # The King by Post
 
-A terminal game. Enemy rooks, bishops and knights are closing in on your king, and you can only reach him by post. Each key mails a one-step order, which arrives four ticks (two seconds) later. The postbag holds six ordinary letters, and while it's full, a key that asks for another mails nothing. An express letter arrives on the next tick, so it can overtake the others. It takes no place in the postbag, but it costs a stamp. Collect stamps and survive. When he falls, a replay shows each order beside the danger that it was meant to avoid, or that it led him into.
+A terminal game. Enemy rooks, bishops and knights are closing in on your king, and you can only reach him by post. Each key mails a one-step order, which arrives four ticks (two seconds) later. The postbag holds six ordinary letters, and while it's full, a key that asks for another mails nothing. An express letter arrives on the next tick, so it can overtake the others. It takes no place in the postbag, but it costs a stamp. Collect stamps and survive. When he falls, a replay shows each order beside the danger that it was meant to avoid, or that it led him into. It can also show his last chance, and you can take over at any moment to practice.
 
     stet build
     tmp/main
@@ -16,7 +16,11 @@ It needs a UTF-8 terminal of at least 80 by 22. From 96 by 30, it draws a larger
 
 On the board, `×5` means that an enemy lands there in five ticks, `↗3` that a letter brings the king there in three, `+` that more letters will, `♔` is where his route ends, and `▣` is a stamp, which moves to the square's corner if an enemy stands on it. A letter that arrives on the same tick as a blow is in time. The king captures any enemy that he steps on.
 
-In the replay, Space pauses, ← and → step, ↑ and ↓ go from order to order, Home and End jump, and Enter starts a new game.
+In the replay, Space pauses, ← and → step, ↑ and ↓ go from order to order, Home and End jump, and Enter starts a new game. It shows the game's seed, for `--seed`. These three work with or without Shift:
+
+- **L** goes to his last chance, and lists the ways out. That's the latest step, at most 20 ticks before the fall, from which one letter or none would have let him outlive the tick that he fell on.
+- **T** takes over at the step that's shown, and starts a practice game there. The clock waits for your first letter, or for P. A practice game has a replay of its own, where L and T work too. It never sets your best time or uses up a seed.
+- **B** goes back, from a practice game or its replay, to the real game's replay as you left it.
 
 ## What's proved
 The letters:
@@ -26,7 +30,7 @@ The letters:
 - A refused letter changes nothing in the game or in the record that's replayed.
 - No letter is lost or carried out twice. While the king lives, he takes one step for each on its arrival tick, and ties go by mailing order.
 - The route has a stop for every letter in transit, and if nothing more is mailed, he goes where it says, whatever the enemies do.
-- From one P to the next, the game is paused: nothing is mailed and no tick passes.
+- From a P that pauses the game to the next P, nothing is mailed and no tick passes.
 
 The enemies:
 - A step goes one square the way that it's named, or nowhere if that's off the board. The pieces move, and pass over squares, as in chess.
@@ -45,14 +49,26 @@ The replay:
 - An entry's danger is a move that had been announced when the order was mailed, and it never changes. It has none just if nothing was aimed at the king or his route, either as the route was or as the order left it.
 - That danger is the soonest move that the order saves him from, or else the soonest that would catch him, or else the soonest aimed at him or either route.
 - An order is said to have led him into its danger just if that would catch him with it, and not without. It's too late just if the danger would catch him before it arrives. Any other outcome is what happened on the board.
+- Its seed gives the game's opening.
 
-The proofs stop at the game's state, and say nothing of how it's drawn. They also cover only calls that return. Indexes, overflow, and that nothing is mailed or ticked after the fall, are checked at run time.
+His last chance:
+- The ways out that L finds are just the choices with which he outlives the tick of his fall, by the game's own rules, if nothing more is mailed. A letter that would be refused is never one.
+- They belong to the step that the replay is at, which is at most 20 ticks before the fall, and no later step has one.
+- L finds no last chance just if no step in his last 20 ticks has a way out, and it then stays where it is. It always pauses.
+
+Practice:
+- It starts from the game exactly as it stood at that step, with the same steps behind it and no stamp readied. It doesn't start where he has fallen. All that's proved above holds for it too.
+- No tick passes while the clock waits. The wait ends just with P, or with a letter that isn't refused.
+- Practice leaves the best time and the next seed alone. However many times you take over, going back gives the real game's replay as you left it, paused.
+
+The proofs stop at the game's state, and say nothing of how it's drawn. They also cover only calls that return. Indexes, overflow, that nothing is mailed or ticked after the fall, and that L is only used on a finished game, are checked at run time.
 
 ## What's only tested
 - Reading the keys, and which key means what, in the game and in the replay.
-- All drawing, including that of the route, the warnings, the advice, the postbag's count, and the replay's rows and captions.
+- All drawing, including that of the route, the warnings, the advice, the postbag's count, the replay's rows and captions, the ways out, the seed and the word PRACTICE.
 - The clock and the time that a pause keeps, the two delays of the post, the pause while the terminal is too small, and the replay's pace.
 - The enemy's tactics, the waves, and when and where stamps fall.
-- The seeds and the best time.
+- The value of the best time, and that `--seed` chooses the first game.
+- That a kept order has the same danger as before, that the news of the time comes back in practice, and that L's caption goes when the replay moves.
 
-src/referee.tests also plays whole games against a separate, plain version of the rules.
+src/referee.tests also plays whole games against a separate, plain version of the rules, and src/replay.tests checks the last chance against a slow search that plays each choice out from the seed.
