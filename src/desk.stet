@@ -7,6 +7,7 @@ import ./post { PostbagFull, Service, Tick }
 import ./replay { Replay }
 
 const remark_ticks = 6
+const max_skip_ticks = 8
 
 pub type Remark = no_stamps | stamp_collected | captured(Piece) | new_wave
 
@@ -22,7 +23,7 @@ pub type Desk {
 }
   // Space never promises a stamp that isn't there.
   claim if @is_stamp_ready { @journal.game.stamps > 0 }
-  claim every method except [mail, tick] { identical(@journal, old @journal) }
+  claim every method except [mail, tick, skip] { identical(@journal, old @journal) }
   claim every method except [mail, toggle_stamp] { @is_stamp_ready == old @is_stamp_ready }
   claim every method except [toggle_pause] { @is_paused == old @is_paused }
   claim every method except [mail, toggle_pause] { @is_waiting == old @is_waiting }
@@ -118,6 +119,16 @@ pub fn Desk.tick(edit self) {
   if @game().news.stamps_collected > 0 { @say(:stamp_collected) }
   if @game().news.captured.last() is some(enemy) { @say(:captured(enemy.piece)) }
   if @game().wave() > wave { @say(:new_wave) }
+}
+
+// Lets ticks pass at once, until the last letter arrives, the king falls or the limit is reached.
+pub fn Desk.skip(edit self) {
+  proved require not @is_paused and not @is_waiting
+
+  var end = @game().now() + max_skip_ticks
+  if @game().post.in_transit.last() is some(last) { end = min(end, last.arrival) }
+  while @game().now() < end and not @game().is_over() { @tick() }
+  @metronome = Metronome.new()  // The next tick is a whole one away.
 }
 
 fn Desk.say(edit self, remark: Remark) { @last_remark = (remark, @game().now()) }

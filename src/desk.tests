@@ -75,3 +75,39 @@ test "the news of the time comes back, but no readied stamp and no refusal" {
   taken = Desk.taking_over(replay)
   expect taken.remark() == :captured(:rook) and not taken.is_stamp_ready
 }
+
+// The ticket's rule for a skip, a tick at a time.
+fn wait_as_long_as_a_skip(edit desk: Desk) {
+  had_letters = not desk.game().route().is_empty()
+  for _ in 0..8 {
+    desk.tick()
+    if desk.game().is_over() or (had_letters and desk.game().route().is_empty()) { break }
+  }
+}
+
+test "a skip leaves the game, its record and the news as waiting would" (seed: Int) {
+  var rng = random.stream(seed, 1), desk = Desk.new(seed)
+  while not desk.game().is_over() {
+    if rng.chance(0.2) { desk.toggle_stamp() }
+    if rng.chance(0.6) {
+      play_a_tick(edit desk, edit rng)
+      continue
+    }
+
+    var waited = copy desk
+    wait_as_long_as_a_skip(edit waited)
+    desk.skip()
+    expect desk.game().now() == waited.game().now() and desk.game().army == waited.game().army
+    expect desk.game().king == waited.game().king and desk.game().stamps == waited.game().stamps
+    expect desk.journal.orders == waited.journal.orders
+    expect desk.remark() == waited.remark() and desk.is_stamp_ready == waited.is_stamp_ready
+  }
+}
+
+test "a skip ends on the tick that the king falls, even with a letter still to come" {
+  var desk = Desk.new(1)
+  for _ in 0..17 { desk.tick() }
+  if each(false, true) { desk.mail(:south, :ordinary) }
+  desk.skip()
+  expect desk.game().is_over() and desk.game().now() == 19
+}
