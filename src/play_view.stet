@@ -46,7 +46,10 @@ fn handle_events(edit desk: Desk) {
 
   ui.intercept_keys(event => mail_for_key(edit desk, event))
   if ui.is_pressed(:char(' ')) { desk.toggle_stamp() }
-  if not desk.is_waiting and is_tick_due(edit desk.metronome) { desk.tick() }
+  if desk.is_waiting { return }
+
+  if keys.is_letter_pressed('N') { desk.skip() }
+  if not desk.game().is_over() and is_tick_due(edit desk.metronome) { desk.tick() }
 }
 
 // `ui.every` would start the tick afresh after a pause, so each wait has a timer of its own.

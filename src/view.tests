@@ -167,7 +167,7 @@ type Input = key(u8) | wait(u8) | resize(u8, u8)
 
 const some_keys = [
   "w", "A", "c", "X", " ", "p", "\r", "\x1b[A", "\x1b[B", "\x1b[C", "\x1b[D", "\x1b[F", "l", "t",
-  "b",
+  "b", "n",
 ]
 
 test "whatever is pressed, at whatever size, Esc still quits" (inputs: [Input; 12], is_over: Bool) {

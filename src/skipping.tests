@@ -1,0 +1,184 @@
+// Skipping the wait, as the player meets it.
+import random
+import ./notation { at }
+import ./player { Player }
+
+const home = "\x1b[H"
+const right = "\x1b[C"
+
+fn Player.expect_next_tick_in(edit self, time: Duration) {
+  now = @game().now()
+  @spend(time - 1ms)
+  expect @sees("Tick {now} ")
+  @spend(1ms)
+  expect @sees("Tick {now + 1} ")
+}
+
+test "with nothing in the post, N passes eight ticks at once" {
+  var player = Player.in_game()
+  player.press(each("n", "N"))
+  expect player.sees("Tick 8 Time 0:04") and player.game().king == at("e4")
+  expect player.game().army.enemies.map(enemy => "{enemy.piece} {enemy.square}").sorted()
+    == ["bishop f8", "knight c1", "rook h7"]
+  expect player.sees("♜ h7-e7 in 2 ") and player.sees("♝ f8-h6 in 5 ")
+}
+
+test "skipped ticks are replayed one by one, and count toward the best time" {
+  var player = Player.in_game()
+  player.press("n")
+  player.wait_for("takes the king on e4.")
+  expect player.sees("Tick 19 ")
+  player.wait_for("Replay")
+  player.press("{home}{right.repeat(3)}")
+  expect player.sees("Tick 3 ")
+  player.press("n")
+  expect player.sees("Tick 3 ")
+  player.press("\r")
+  expect player.sees("Your best time is 0:09.")
+}
+
+test "letters typed just before N are mailed first, and their news is shown" {
+  var player = Player.in_game()
+  player.press("qan")
+  expect player.sees("Tick 4 ") and player.game().king == at("c5") and player.sees("Stamps 3")
+  expect player.sees("The king sends you a stamp.")
+}
+
+test "a skip goes to the last letter's arrival, and the next tick is half a second later" {
+  var player = Player.in_game()
+  player.play("x..x")
+  player.spend(300ms)
+  player.press("N")
+  expect player.sees("Tick 6 ") and player.game().king == at("e2")
+  expect player.sees("In the post 0/6")
+  player.expect_next_tick_in(500ms)
+  player.expect_next_tick_in(500ms)
+}
+
+test "the last letter is the last to arrive, and not the last mailed" {
+  var player = Player.in_game()
+  player.press("xWn")
+  expect player.sees("Tick 4 ") and player.game().king == at("e4") and player.sees("Stamps 1")
+  expect player.app.screen is :playing(desk)
+    and desk.journal.orders.map(order => (order.letter.arrival, order.reached))
+      == [(4, some(at("e4"))), (1, some(at("e5")))]
+}
+
+test "an express letter by itself ends a skip after one tick" {
+  var player = Player.in_game()
+  player.press("Wn")
+  expect player.sees("Tick 1 ") and player.game().king == at("e5")
+}
+
+test "a readied stamp outlasts a skip, and a letter typed just after N is mailed on the new tick" {
+  var player = Player.in_game()
+  player.press(" nx")
+  expect player.sees("Tick 8 ") and player.sees("Stamps 1") and player.sees("#1 ↓ ▣ to e3 in 1")
+  player.wait(1)
+  expect player.sees("Tick 9 ") and player.game().king == at("e3")
+}
+
+test "N does nothing during either kind of pause, which keeps its part of the tick" {
+  (is_shrunk, gone) = (each(false, true), each(0ms, 300ms))
+  var player = Player.in_game()
+  player.spend(gone)
+  if is_shrunk { player.resize((40, 10)) } else { player.press("p") }
+  player.press("n")
+  expect player.game().now() == 0 and player.sees("Paused")
+  if is_shrunk { player.resize((80, 24)) } else { player.press("p") }
+  expect player.game().now() == 0
+  player.expect_next_tick_in(500ms - gone)
+}
+
+test "N and P count in the order that they're pressed" {
+  (keys, tick) = each(("pnp", 0), ("npp", 8), ("ppn", 8), ("npnpn", 16))
+  var player = Player.in_game()
+  player.press(keys)
+  expect player.game().now() == tick
+  player.expect_next_tick_in(500ms)
+}
+
+test "N works in practice, once the clock has started" {
+  var player = Player.in_game()
+  player.wait_for("Replay")
+  player.press("{home}tn")
+  player.spend(2s)
+  expect player.sees("Tick 0 ") and player.sees("The clock waits")
+  player.press("pn")
+  expect player.sees("Tick 8 ") and player.sees("PRACTICE")
+}
+
+test "a fall ends a skip, the rest of the burst is ignored, and the replay is three seconds later" {
+  var player = Player.in_game()
+  player.spend(300ms)
+  player.press("nnnnx")
+  expect player.sees("Tick 19 ") and player.sees("The rook takes the king on e4.")
+  player.spend(2999ms)
+  expect not player.sees("Replay")
+  player.spend(1ms)
+  expect player.sees("Replay") and player.sees("You never wrote.")
+}
+
+test "N does nothing elsewhere" {
+  script = each(
+    "",                        // the title
+    "\r{".".repeat(20)}",      // just after the fall
+    "\r{".".repeat(26)}",      // a replay that's playing
+    "\r{".".repeat(26)}l",     // one that shows his last chance
+    "\r{".".repeat(26)}ltp.",  // just after the fall in practice
+  )
+  var player = Player.at_title((80, 22)), untouched = Player.at_title((80, 22))
+  player.play("{script}nN")
+  untouched.play(script)
+  for _ in 0..6 {
+    expect player.screen == untouched.screen
+    player.wait(1)
+    untouched.wait(1)
+  }
+}
+
+test "a capture or a stamp doesn't cut a skip short" {
+  (steps, news) = each(("eee", "The king captures a rook!"), ("qa", "The king sends you a stamp."))
+  var player = Player.in_game()
+  player.play("{steps}..xn")
+  expect player.sees("Tick 6 ") and player.sees(news)
+}
+
+test "a recruit or a new wave doesn't cut a skip short" {
+  var player = Player.in_game()
+  while player.game().now() < 47 {
+    player.take_advice()
+    player.wait(1)
+  }
+
+  expect player.game().army.enemies.size == 3
+  player.press("adn")
+  expect player.sees("Wave 2 Tick 51 ")
+
+  // A fourth enemy joined at tick 48, and he has just captured one.
+  expect player.game().army.enemies.size == 3 and player.game().news.captured.size == 1
+}
+
+test "whether I skip or wait, every screen of the game and its replay is the same" (seed: Int) {
+  set_time_limit(120s)
+  var skipper = Player.at_title((80, 22), seed), waiter = Player.at_title((80, 22), seed)
+  var rng = random.stream(seed, 1), keys = "\r"
+  loop {
+    skipper.spend(rng.below(500) * 1ms)
+    skipper.press("{keys}n")
+    waiter.press(keys)
+    waiter.wait(skipper.game().now() - waiter.game().now())
+    expect skipper.screen == waiter.screen
+    if skipper.game().is_over() { break }
+
+    keys = ["", "w", "qa", "ce", "X", "zD", " ", "adadadad", "WXW"][rng.below(9)]
+  }
+
+  skipper.wait(6)
+  waiter.wait(6)
+  for _ in 0..=waiter.replay().length() {
+    expect skipper.screen == waiter.screen
+    skipper.press(right)
+    waiter.press(right)
+  }
+}
