@@ -53,7 +53,7 @@ pub fn around_board(game: Game, scale: Scale, spotlight: Move?, sidebar: fn()) {
   })
 }
 
-pub fn header(game: Game, is_practice: Bool, subtitle: Str = "") {
+pub fn header(game: Game, is_practice: Bool, subtitle: Str) {
   title = if is_practice { "  THE KING BY POST  PRACTICE" } else { "  THE KING BY POST" }
   ui.row(gap: 3, () => {
     ui.label(title, style: look.royal, width: :fill)

@@ -18,7 +18,9 @@ const postbag_full_text = "The postbag is full."
 pub fn show(edit desk: Desk, scale: Scale, is_practice: Bool, best_time: Tick?) {
   if not desk.game().is_over() { handle_events(edit desk) }
 
-  layout.header(desk.game(), is_practice)
+  // The footer has no room for this key.
+  back = if is_practice { "B back to the real game's replay" } else { "" }
+  layout.header(desk.game(), is_practice, subtitle: back)
   layout.around_board(desk.game(), scale, spotlight: desk.game().fatal_move, () => {
     letters_panel(desk.game())
     moves_panel(desk.game())
@@ -31,13 +33,7 @@ pub fn show(edit desk: Desk, scale: Scale, is_practice: Bool, best_time: Tick?) 
     ui.label("Your best time is {layout.clock_text(ticks)}.", style: look.muted)
   }
 
-  layout.footer(
-    if is_practice {
-      "Arrows/QWE A D ZXC mail · Shift or Space express · P pause · B back · Esc quit"
-    } else {
-      "Arrows or QWE A D ZXC mail · Shift or Space express · P pause · Esc quit"
-    }
-  )
+  layout.footer("Arrows/QWE A D ZXC mail · Shift or Space express · N skip · P pause · Esc quit")
 }
 
 fn handle_events(edit desk: Desk) {

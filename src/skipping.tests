@@ -182,3 +182,15 @@ test "whether I skip or wait, every screen of the game and its replay is the sam
     waiter.press(right)
   }
 }
+
+test "the title and the key help give N, and fit the smallest screen" {
+  help = "Arrows/QWE A D ZXC mail · Shift or Space express · N skip · P pause · Esc quit"
+  var player = Player.at_title((80, 22))
+  expect player.sees("N skips the wait.") and not player.sees("…")
+  player.press("\r")
+  expect player.sees(help) and not player.sees("B back") and not player.sees("…")
+  player.wait_for("Replay")
+  player.press("t")
+  expect player.sees(help) and player.sees("B back to the real game's replay")
+  expect not player.sees("…")
+}

@@ -15,7 +15,7 @@ const envelope = """
 const controls = """
   Q W E    ↖ ↑ ↗    Each key mails one step. Arrows and the keypad work too.
   A   D    ← ♚ →    For express, hold Shift with a letter or an arrow,
-  Z X C    ↙ ↓ ↘    or press Space first.
+  Z X C    ↙ ↓ ↘    or press Space first. N skips the wait.
   """
 
 pub fn show() {
