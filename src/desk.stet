@@ -123,12 +123,46 @@ pub fn Desk.tick(edit self) {
 
 // Lets ticks pass at once, until the last letter arrives, the king falls or the limit is reached.
 pub fn Desk.skip(edit self) {
+  require not @game().is_over()
   proved require not @is_paused and not @is_waiting
+
+  spec start = old @journal.game.now()
+  spec letters = old @journal.game.post.in_transit
+
+  // It never goes too far.
+  claim start < @game().now() <= start + 8
+  claim letters.is_empty() or any letter in letters { letter.arrival >= @game().now() }
+
+  // Only the fall or the last letter cuts it short.
+  claim @game().now() == start + 8
+    or @game().is_over()
+    or (not letters.is_empty() and every letter in letters { letter.arrival <= @game().now() })
+
+  // The game, its record and the news are just as if the player had waited.
+  claim identical(self, Desk {
+    ..after_waiting(old self, @game().now() - start),
+    metronome: Metronome.new(),
+  })
 
   var end = @game().now() + max_skip_ticks
   if @game().post.in_transit.last() is some(last) { end = min(end, last.arrival) }
-  while @game().now() < end and not @game().is_over() { @tick() }
+  while @game().now() < end and not @game().is_over() {
+    invariant identical(self, after_waiting(old self, @game().now() - start))
+
+    @tick()
+  }
+
   @metronome = Metronome.new()  // The next tick is a whole one away.
+}
+
+spec fn after_waiting(desk: Desk, ticks: Int) -> Desk {
+  if ticks <= 0 { desk } else { after_one_tick(after_waiting(desk, ticks - 1)) }
+}
+
+// This is for claims, which can't call a method that edits.
+fn after_one_tick(take desk: Desk) -> Desk {
+  if not desk.is_paused and not desk.is_waiting and not desk.game().is_over() { desk.tick() }
+  desk
 }
 
 fn Desk.say(edit self, remark: Remark) { @last_remark = (remark, @game().now()) }
