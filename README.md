@@ -12,7 +12,9 @@ It needs a UTF-8 terminal of at least 80 by 22. From 96 by 30, it draws a larger
 
     Q W E    ↖ ↑ ↗      The arrows and the keypad work too, and S is the same as X.
     A   D    ← ♚ →      For express, hold Shift with a letter or an arrow, or press Space first.
-    Z X C    ↙ ↓ ↘      P pauses, and Esc quits.
+    Z X C    ↙ ↓ ↘      N skips the wait, P pauses, and Esc quits.
+
+**N**, with or without Shift, runs the game on at once by up to eight ticks. If there are letters in the post, it stops when the last of them arrives. Only the king's fall stops it sooner, so heed any warning first. A skipped tick counts like any other, and the next comes half a second later. It works in practice too, once the clock has started.
 
 On the board, `×5` means that an enemy lands there in five ticks, `↗3` that a letter brings the king there in three, `+` that more letters will, `♔` is where his route ends, and `▣` is a stamp, which moves to the square's corner if an enemy stands on it. A letter that arrives on the same tick as a blow is in time. The king captures any enemy that he steps on.
 
@@ -43,6 +45,11 @@ The warning:
 - He only falls to a move that the game had marked HITS HIM, while an express letter could still arrive in time. That doesn't promise him a stamp, or a safe square.
 - If nothing more is mailed, no announced move gains or loses that mark, and he does fall to a marked move, unless he falls sooner.
 
+Skipping:
+- A skip passes at least one tick and at most eight, and never goes beyond the arrival of the last letter in the post. Only that arrival or the king's fall makes it shorter than eight.
+- It leaves the game, the record that's replayed, the news and a readied stamp exactly as waiting for those ticks would.
+- There's no skip while P has paused the game, or while a practice game's clock waits.
+
 The replay:
 - It's of the game that has just ended. At every step, however you get there, it holds that game exactly as it stood when it was played. Going to the next order skips none.
 - The record has one entry for each letter, in mailing order. It holds that letter, the tick that it was mailed on and, once it has arrived, the square that it took him to.
@@ -61,12 +68,12 @@ Practice:
 - No tick passes while the clock waits. The wait ends just with P, or with a letter that isn't refused.
 - Practice leaves the best time and the next seed alone. However many times you take over, going back gives the real game's replay as you left it, paused.
 
-The proofs stop at the game's state, and say nothing of how it's drawn. They also cover only calls that return. Indexes, overflow, that nothing is mailed or ticked after the fall, and that L is only used on a finished game, are checked at run time.
+The proofs stop at the game's state, and say nothing of how it's drawn. They also cover only calls that return. Indexes, overflow, that nothing is mailed, ticked or skipped after the fall, and that L is only used on a finished game, are checked at run time.
 
 ## What's only tested
-- Reading the keys, and which key means what, in the game and in the replay.
+- Reading the keys, their order in a burst, and which key means what, in the game and in the replay.
 - All drawing, including that of the route, the warnings, the advice, the postbag's count, the replay's rows and captions, the ways out, the seed and the word PRACTICE.
-- The clock and the time that a pause keeps, the two delays of the post, the pause while the terminal is too small, and the replay's pace.
+- The clock, the time that a pause keeps, the half second after a skip, the two delays of the post, the pause while the terminal is too small, and the replay's pace.
 - The enemy's tactics, the waves, and when and where stamps fall.
 - The value of the best time, and that `--seed` chooses the first game.
 - That a kept order has the same danger as before, that the news of the time comes back in practice, and that L's caption goes when the replay moves.
