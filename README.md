@@ -26,7 +26,7 @@ In the replay, Space pauses, ← and → step, ↑ and ↓ go from order to orde
 
 ## What's proved
 The letters:
-- Each direction key that the game takes mails one letter, in that key's direction, unless that letter is refused. It goes by express just if the key asks for that, or Space has readied a stamp. Which key means what is only tested.
+- Each direction key that the game takes mails one letter, in that key's direction, unless that letter is refused. It goes by express if the key asks for that or Space has readied a stamp, and otherwise by ordinary post. Which key means what is only tested.
 - An express letter costs one stamp, and is refused just when there's none, however full the postbag is. The king gains just the stamps that he steps on.
 - An ordinary letter is free. There are never more than six in transit, and one is refused just when there are six already.
 - A refused letter changes nothing in the game or in the record that's replayed.
@@ -38,37 +38,38 @@ The enemies:
 - A step goes one square the way that it's named, or nowhere if that's off the board. The pieces move, and pass over squares, as in chess.
 - An enemy joins on the edge, at least three steps from the king, and leaves just when he steps on it.
 - A move is legal when it's announced, and gives at least three ticks' notice. The announcement stands until it's due, unless the piece is captured.
-- The move is then made just if it's still legal, and no other move ever is. Only the king can spoil one, as enemies keep out of each other's way.
+- When it's due, the move is made unless it has become illegal. No other move is ever made. Only the king can spoil one, as enemies keep out of each other's way.
 - The game ends just when an enemy lands on the king.
 
 The warning:
-- He only falls to a move that the game had marked HITS HIM, while an express letter could still arrive in time. That doesn't promise him a stamp, or a safe square.
+- He only falls to a move that you were warned of in time to answer by express. What's proved is that the game had marked the move HITS HIM by then. That doesn't promise him a stamp, or a safe square.
+- **It isn't proved that you see the warning, and with N you may not.** Skipped ticks aren't drawn, and they count toward a move's notice. So a move can be announced and kill him within one skip. REVIEWS.md lists this as a bug.
 - If nothing more is mailed, no announced move gains or loses that mark, and he does fall to a marked move, unless he falls sooner.
 
 Skipping:
 - A skip passes at least one tick and at most eight, and never goes beyond the arrival of the last letter in the post. Only that arrival or the king's fall makes it shorter than eight.
-- It leaves the game, the record that's replayed, the news and a readied stamp exactly as waiting for those ticks would.
+- It leaves the game, the record that's replayed, the news under the board and a readied stamp exactly as waiting for those ticks would.
 - There's no skip while P has paused the game, or while a practice game's clock waits.
 
 The replay:
 - It's of the game that has just ended. At every step, however you get there, it holds that game exactly as it stood when it was played. Going to the next order skips none.
 - The record has one entry for each letter, in mailing order. It holds that letter, the tick that it was mailed on and, once it has arrived, the square that it took him to.
-- An entry's danger is a move that had been announced when the order was mailed, and it never changes. It has none just if nothing was aimed at the king or his route, either as the route was or as the order left it.
-- That danger is the soonest move that the order saves him from, or else the soonest that would catch him, or else the soonest aimed at him or either route.
-- An order is said to have led him into its danger just if that would catch him with it, and not without. It's too late just if the danger would catch him before it arrives. Any other outcome is what happened on the board.
-- Its seed gives the game's opening.
+- An order's danger is a move that had been announced when the order was mailed, and it never changes. An order has no danger just when nothing was aimed at the king or his route, either before the order or after it.
+- That danger is the soonest move that the order saves him from, or else the soonest that would catch him, or else the soonest aimed at him or at either of those routes.
+- "It led him into" means that the danger would catch him with the order, and wouldn't without it. "Too late" means that the danger would catch him before the order arrives. Both are judged when the order is mailed, whatever later letters do. Any other outcome is what happened on the board.
+- The replay's seed gives the same opening again.
 
 His last chance:
 - The ways out that L finds are just the choices with which he outlives the tick of his fall, by the game's own rules, if nothing more is mailed. A letter that would be refused is never one.
-- They belong to the step that the replay is at, which is at most 20 ticks before the fall, and no later step has one.
-- L finds no last chance just if no step in his last 20 ticks has a way out, and it then stays where it is. It always pauses.
+- They're the ways out from the step that L goes to. That step is at most 20 ticks before the fall, and no later step has a way out.
+- L finds no last chance just when no step in his last 20 ticks has a way out, and the replay then stays where it is. L always pauses it.
 
 Practice:
-- It starts from the game exactly as it stood at that step, with the same steps behind it and no stamp readied. It doesn't start where he has fallen. All that's proved above holds for it too.
+- It starts from the game exactly as it stood at the step where you took over, with the same history and no stamp readied. You can't take over at the step where he has fallen. All that's proved above holds for it too.
 - No tick passes while the clock waits. The wait ends just with P, or with a letter that isn't refused.
 - Practice leaves the best time and the next seed alone. However many times you take over, going back gives the real game's replay as you left it, paused.
 
-The proofs stop at the game's state, and say nothing of how it's drawn. They also cover only calls that return. Indexes, overflow, that nothing is mailed, ticked or skipped after the fall, and that L is only used on a finished game, are checked at run time.
+The proofs stop at the game's state, and say nothing of how it's drawn. Nor do they rule out a panic. The program checks as it runs that indexes and numbers are in range, that no letter, tick or skip comes after the fall, and that L is only used on a finished game.
 
 ## What's only tested
 - Reading the keys, their order in a burst, and which key means what, in the game and in the replay.
