@@ -70,6 +70,24 @@ test "an express letter by itself ends a skip after one tick" {
   expect player.sees("Tick 1 ") and player.game().king == at("e5")
 }
 
+test "a skip stops on the tick that a move is marked HITS HIM" {
+  var player = Player.at_title((80, 22), seed: 21)
+  player.press("\r")
+  player.wait(15)
+  expect player.sees("His route is clear, for now.")
+  player.press("n")
+  expect player.sees("Tick 16 ") and player.sees("♞ d6-e4 HITS HIM in 7 ")
+  expect player.sees("The knight will catch him on e4. Write to him!")
+  player.expect_next_tick_in(500ms)
+}
+
+test "a mark stops a skip even with letters still in the post" {
+  var player = Player.in_game()
+  player.press("nadn")
+  expect player.sees("Tick 10 ") and player.sees("♜ e7-e4 HITS HIM")
+  expect player.sees("#1 ← to d4 in 2 ") and player.sees("#2 → to e4 in 2 ")
+}
+
 test "a readied stamp outlasts a skip, and a letter typed just after N is mailed on the new tick" {
   var player = Player.in_game()
   player.press(" nx")
