@@ -133,6 +133,11 @@ pub fn Desk.skip(edit self) {
   claim start < @game().now() <= start + 8
   claim letters.is_empty() or any letter in letters { letter.arrival >= @game().now() }
 
+  // Skipped ticks aren't drawn, so none of them has a warning that the player would miss.
+  claim every ticks in 1..@game().now() - start {
+    not after_waiting(old self, ticks).game().has_warning()
+  }
+
   // Only the fall or the last letter cuts it short.
   claim @game().now() == start + 8
     or @game().is_over()

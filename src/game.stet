@@ -115,6 +115,10 @@ pub spec fn Game.warns_of(self, move: Move) -> Bool {
   is_announced(move, @army.enemies) and would_catch(move, @king, @post.in_transit)
 }
 
+pub spec fn Game.has_warning(self) -> Bool {
+  any enemy in @army.enemies { enemy.announced is some(move) and @warns_of(move) }
+}
+
 pub fn Game.next_blow(self) -> Move? {
   // It's the soonest, and an express letter would still be in time for it.
   claim if result is some(blow) {

@@ -177,7 +177,7 @@ test "a recruit or a new wave doesn't cut a skip short" {
   expect player.game().army.enemies.size == 3 and player.game().news.captured.size == 1
 }
 
-test "whether I skip or wait, every screen of the game and its replay is the same" (seed: Int) {
+test "a skip hides no warning, and the game and its replay look as if I had waited" (seed: Int) {
   set_time_limit(120s)
   var skipper = Player.at_title((80, 22), seed), waiter = Player.at_title((80, 22), seed)
   var rng = random.stream(seed, 1), keys = "\r"
@@ -185,7 +185,11 @@ test "whether I skip or wait, every screen of the game and its replay is the sam
     skipper.spend(rng.below(500) * 1ms)
     skipper.press("{keys}n")
     waiter.press(keys)
-    waiter.wait(skipper.game().now() - waiter.game().now())
+    while waiter.game().now() < skipper.game().now() {
+      waiter.wait(1)
+      expect waiter.game().now() == skipper.game().now() or not waiter.sees("HITS HIM")
+    }
+
     expect skipper.screen == waiter.screen
     if skipper.game().is_over() { break }
 
