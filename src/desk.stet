@@ -121,7 +121,8 @@ pub fn Desk.tick(edit self) {
   if @game().wave() > wave { @say(:new_wave) }
 }
 
-// Lets ticks pass at once, until the last letter arrives, the king falls or the limit is reached.
+// Lets ticks pass at once, until the last letter arrives, a move is marked HITS HIM, the king falls
+// or the limit is reached.
 pub fn Desk.skip(edit self) {
   require not @game().is_over()
   proved require not @is_paused and not @is_waiting
@@ -138,8 +139,9 @@ pub fn Desk.skip(edit self) {
     not after_waiting(old self, ticks).game().has_warning()
   }
 
-  // Only the fall or the last letter cuts it short.
+  // Only a warning, the fall or the last letter cuts it short.
   claim @game().now() == start + 8
+    or @game().has_warning()
     or @game().is_over()
     or (not letters.is_empty() and every letter in letters { letter.arrival <= @game().now() })
 
@@ -155,6 +157,7 @@ pub fn Desk.skip(edit self) {
     invariant identical(self, after_waiting(old self, @game().now() - start))
 
     @tick()
+    if @game().next_blow() is not none { break }
   }
 
   @metronome = Metronome.new()  // The next tick is a whole one away.

@@ -76,12 +76,15 @@ test "the news of the time comes back, but no readied stamp and no refusal" {
   expect taken.remark() == :captured(:rook) and not taken.is_stamp_ready
 }
 
+fn has_mark(game: Game) -> Bool { game.army.coming_moves().any(move => game.is_blow(move)) }
+
 // The ticket's rule for a skip, a tick at a time.
 fn wait_as_long_as_a_skip(edit desk: Desk) {
   had_letters = not desk.game().route().is_empty()
   for _ in 0..8 {
     desk.tick()
     if desk.game().is_over() or (had_letters and desk.game().route().is_empty()) { break }
+    if has_mark(desk.game()) { break }
   }
 }
 
@@ -106,7 +109,7 @@ test "a skip leaves the game, its record and the news as waiting would" (seed: I
 
 test "a skip ends on the tick that the king falls, even with a letter still to come" {
   var desk = Desk.new(1)
-  for _ in 0..17 { desk.tick() }
+  for _ in 0..18 { desk.tick() }
   if each(false, true) { desk.mail(:south, :ordinary) }
   desk.skip()
   expect desk.game().is_over() and desk.game().now() == 19

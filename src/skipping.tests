@@ -109,7 +109,7 @@ test "N does nothing during either kind of pause, which keeps its part of the ti
 }
 
 test "N and P count in the order that they're pressed" {
-  (keys, tick) = each(("pnp", 0), ("npp", 8), ("ppn", 8), ("npnpn", 16))
+  (keys, tick) = each(("pnp", 0), ("npp", 8), ("ppn", 8), ("npnpn", 10))
   var player = Player.in_game()
   player.press(keys)
   expect player.game().now() == tick
@@ -128,8 +128,9 @@ test "N works in practice, once the clock has started" {
 
 test "a fall ends a skip, the rest of the burst is ignored, and the replay is three seconds later" {
   var player = Player.in_game()
+  player.wait(18)
   player.spend(300ms)
-  player.press("nnnnx")
+  player.press("nnx")
   expect player.sees("Tick 19 ") and player.sees("The rook takes the king on e4.")
   player.spend(2999ms)
   expect not player.sees("Replay")
