@@ -88,6 +88,31 @@ test "a mark stops a skip even with letters still in the post" {
   expect player.sees("#1 ← to d4 in 2 ") and player.sees("#2 → to e4 in 2 ")
 }
 
+test "while a move is marked, N does nothing, and holding it doesn't change the pace" {
+  var player = Player.in_game()
+  player.press("nnnn")
+  expect player.sees("Tick 10 ") and player.sees("♜ e7-e4 HITS HIM in 9 ")
+  for tick in 10..19 {
+    for _ in 0..10 {
+      player.press("n")
+      expect player.sees("Tick {tick} ")
+      player.spend(50ms)
+    }
+  }
+
+  expect player.sees("Tick 19 ") and player.sees("The rook takes the king on e4.")
+}
+
+test "N works again once a letter has cleared every mark, but an earlier one isn't held" {
+  var player = Player.in_game()
+  player.press(each("nna", "nnnna"))
+  expect player.sees("Tick 10 ") and not player.sees("HITS HIM")
+  player.press("n")
+  expect player.sees("Tick 14 ") and player.game().king == at("d4")
+  player.press("n")
+  expect player.sees("Tick 19 ") and player.sees("♜ e4-d4 HITS HIM in 9 ")
+}
+
 test "a readied stamp outlasts a skip, and a letter typed just after N is mailed on the new tick" {
   var player = Player.in_game()
   player.press(" nx")
