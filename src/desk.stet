@@ -130,6 +130,9 @@ pub fn Desk.skip(edit self) {
   spec start = old @journal.game.now()
   spec letters = old @journal.game.post.in_transit
 
+  // A skip never costs the game.
+  claim not @game().is_over()
+
   // It never goes too far.
   claim start < @game().now() <= start + 8
   claim letters.is_empty() or any letter in letters { letter.arrival >= @game().now() }
