@@ -18,7 +18,7 @@
 15. Practice never changes the real game's replay, my best time or the next seed.
 16. The same letters on the same ticks give the same game and the same replay, whether I skip or wait.
 17. A skip never passes more than eight ticks, nor goes beyond the arrival of the last letter in the post.
-18. No skip passes a tick on which I'd have seen a warning.
+18. He never falls during a skip, and no skip passes a tick on which I'd have seen a warning.
 
 ## Other rules
 - The board is 8 by 8, and the king starts on e4 with two stamps. If several letters arrive on one tick, he takes all of those steps on that tick, capturing and collecting along the way.
@@ -36,10 +36,10 @@
 - An enemy aims at where the letters already mailed will have put the king, or as near to it as it can get. Enemies keep off each other's paths and landing squares.
 - Nothing can be mailed during a pause. The game also pauses while the terminal is too small.
 - Either kind of pause keeps the part of the tick that had gone by, and play resumes with what was left of it, however little. A pause may lose a twentieth of a second at most.
-- N, with or without Shift, skips eight ticks at once. It stops sooner only on the tick that the last letter in the post arrives, that any move is marked HITS HIM, or that the king falls.
-- A skipped tick is like any other, for his time, the best time, the replay and the line under the board. The next tick comes a whole half second after the skip. If he falls in a skip, the three seconds before the replay count from the key.
+- N, with or without Shift, skips eight ticks at once. It stops sooner only on the tick that the last letter in the post arrives, or that any move is marked HITS HIM.
+- A skipped tick is like any other, for his time, the best time, the replay and the line under the board. The next tick comes a whole half second after the skip.
 - N mails nothing, costs nothing and leaves a readied stamp readied. Keys count in the order that they're pressed, so a letter typed just after N is mailed on the new tick.
-- N works in practice too. It does nothing while a practice game's clock waits, during either kind of pause, after the fall, on the title screen or in a replay, and it isn't held for later.
+- N works in practice too. It does nothing while any move is marked HITS HIM, while a practice game's clock waits, during either kind of pause, after the fall, on the title screen or in a replay. It isn't held for later, and the clock keeps its pace.
 - The panels list letters and moves soonest first, except that the moves marked HITS HIM go at the top. If a panel has too few rows, it counts the rest. The board still marks every landing square.
 - The line under the board gives the first of these that applies: the pause, the soonest move that would catch him, a readied stamp, a refused express letter, "The postbag is full.", and any other news. Space with no stamp counts as a refused express letter.
 - The screen never urges a letter that can't be sent. A blow's warning is followed by the words about a readied stamp or a refused express letter, or else by the first of these that's true:

@@ -14,7 +14,7 @@ It needs a UTF-8 terminal of at least 80 by 22. From 96 by 30, it draws a larger
     A   D    ← ♚ →      For express, hold Shift with a letter or an arrow, or press Space first.
     Z X C    ↙ ↓ ↘      N skips the wait, P pauses, and Esc quits.
 
-**N**, with or without Shift, runs the game on at once by up to eight ticks. If there are letters in the post, it stops when the last of them arrives. Only the king's fall stops it sooner, so heed any warning first. A skipped tick counts like any other, and the next comes half a second later. It works in practice too, once the clock has started.
+**N**, with or without Shift, runs the game on at once by up to eight ticks. If there are letters in the post, it stops when the last of them arrives. It also stops as soon as any move is marked HITS HIM, and does nothing until every mark is cleared. A skipped tick counts like any other, and the next comes half a second later. It works in practice too, once the clock has started.
 
 On the board, `×5` means that an enemy lands there in five ticks, `↗3` that a letter brings the king there in three, `+` that more letters will, `♔` is where his route ends, and `▣` is a stamp, which moves to the square's corner if an enemy stands on it. A letter that arrives on the same tick as a blow is in time. The king captures any enemy that he steps on.
 
@@ -43,11 +43,11 @@ The enemies:
 
 The warning:
 - He only falls to a move that you were warned of in time to answer by express. What's proved is that the game had marked the move HITS HIM by then. That doesn't promise him a stamp, or a safe square.
-- **It isn't proved that you see the warning, and with N you may not.** Skipped ticks aren't drawn, and they count toward a move's notice. So a move can be announced and kill him within one skip. REVIEWS.md lists this as a bug.
 - If nothing more is mailed, no announced move gains or loses that mark, and he does fall to a marked move, unless he falls sooner.
 
 Skipping:
-- A skip passes at least one tick and at most eight, and never goes beyond the arrival of the last letter in the post. Only that arrival or the king's fall makes it shorter than eight.
+- He never falls during a skip, and no skip passes a tick on which a move is marked HITS HIM. While one is marked, a skip changes nothing.
+- Otherwise it passes at least one tick and at most eight, and never goes beyond the arrival of the last letter in the post. Only that arrival or a mark makes it shorter than eight.
 - It leaves the game, the record that's replayed, the news under the board and a readied stamp exactly as waiting for those ticks would.
 - There's no skip while P has paused the game, or while a practice game's clock waits.
 

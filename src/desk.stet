@@ -121,8 +121,8 @@ pub fn Desk.tick(edit self) {
   if @game().wave() > wave { @say(:new_wave) }
 }
 
-// Lets ticks pass at once, until the last letter arrives, a move is marked HITS HIM, the king falls
-// or the limit is reached.
+// Lets ticks pass at once, until the last letter arrives, a move is marked HITS HIM or the limit
+// is reached. If one is marked already, this does nothing.
 pub fn Desk.skip(edit self) {
   require not @game().is_over()
   proved require not @is_paused and not @is_waiting
@@ -134,33 +134,39 @@ pub fn Desk.skip(edit self) {
   claim not @game().is_over()
 
   // It never goes too far.
-  claim start < @game().now() <= start + 8
+  claim start <= @game().now() <= start + 8
   claim letters.is_empty() or any letter in letters { letter.arrival >= @game().now() }
 
   // Skipped ticks aren't drawn, so none of them has a warning that the player would miss.
-  claim every ticks in 1..@game().now() - start {
+  claim every ticks in 0..@game().now() - start {
     not after_waiting(old self, ticks).game().has_warning()
   }
 
-  // Only a warning, the fall or the last letter cuts it short.
+  // Only a warning or the last letter cuts it short.
   claim @game().now() == start + 8
     or @game().has_warning()
-    or @game().is_over()
     or (not letters.is_empty() and every letter in letters { letter.arrival <= @game().now() })
 
-  // The game, its record and the news are just as if the player had waited.
-  claim identical(self, Desk {
-    ..after_waiting(old self, @game().now() - start),
-    metronome: Metronome.new(),
-  })
+  // Under a warning, even the clock is left alone. Otherwise the game, its record and the news are
+  // just as if the player had waited.
+  claim if (old @journal.game).has_warning() {
+    identical(self, old self)
+  } else {
+    @game().now() > start and identical(self, Desk {
+      ..after_waiting(old self, @game().now() - start),
+      metronome: Metronome.new(),
+    })
+  }
+
+  if @game().next_blow() is not none { return }
 
   var end = @game().now() + max_skip_ticks
   if @game().post.in_transit.last() is some(last) { end = min(end, last.arrival) }
-  while @game().now() < end and not @game().is_over() {
+  while @game().now() < end and @game().next_blow() is none {
     invariant identical(self, after_waiting(old self, @game().now() - start))
+    invariant not @game().is_over()
 
     @tick()
-    if @game().next_blow() is not none { break }
   }
 
   @metronome = Metronome.new()  // The next tick is a whole one away.

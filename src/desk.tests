@@ -82,9 +82,9 @@ fn has_mark(game: Game) -> Bool { game.army.coming_moves().any(move => game.is_b
 fn wait_as_long_as_a_skip(edit desk: Desk) {
   had_letters = not desk.game().route().is_empty()
   for _ in 0..8 {
-    desk.tick()
-    if desk.game().is_over() or (had_letters and desk.game().route().is_empty()) { break }
     if has_mark(desk.game()) { break }
+    desk.tick()
+    if had_letters and desk.game().route().is_empty() { break }
   }
 }
 
@@ -107,10 +107,10 @@ test "a skip leaves the game, its record and the news as waiting would" (seed: I
   }
 }
 
-test "a skip ends on the tick that the king falls, even with a letter still to come" {
+test "a skip doesn't run into a blow, even with a letter on its way that's too late" {
   var desk = Desk.new(1)
   for _ in 0..18 { desk.tick() }
   if each(false, true) { desk.mail(:south, :ordinary) }
   desk.skip()
-  expect desk.game().is_over() and desk.game().now() == 19
+  expect not desk.game().is_over() and desk.game().now() == 18
 }

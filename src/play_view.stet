@@ -45,7 +45,7 @@ fn handle_events(edit desk: Desk) {
   if desk.is_waiting { return }
 
   if keys.is_letter_pressed('N') { desk.skip() }
-  if not desk.game().is_over() and is_tick_due(edit desk.metronome) { desk.tick() }
+  if is_tick_due(edit desk.metronome) { desk.tick() }
 }
 
 // `ui.every` would start the tick afresh after a pause, so each wait has a timer of its own.

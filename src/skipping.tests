@@ -151,18 +151,6 @@ test "N works in practice, once the clock has started" {
   expect player.sees("Tick 8 ") and player.sees("PRACTICE")
 }
 
-test "a fall ends a skip, the rest of the burst is ignored, and the replay is three seconds later" {
-  var player = Player.in_game()
-  player.wait(18)
-  player.spend(300ms)
-  player.press("nnx")
-  expect player.sees("Tick 19 ") and player.sees("The rook takes the king on e4.")
-  player.spend(2999ms)
-  expect not player.sees("Replay")
-  player.spend(1ms)
-  expect player.sees("Replay") and player.sees("You never wrote.")
-}
-
 test "N does nothing elsewhere" {
   script = each(
     "",                        // the title
@@ -208,9 +196,16 @@ test "a skip hides no warning, and the game and its replay look as if I had wait
   var skipper = Player.at_title((80, 22), seed), waiter = Player.at_title((80, 22), seed)
   var rng = random.stream(seed, 1), keys = "\r"
   loop {
-    skipper.spend(rng.below(500) * 1ms)
+    gone = rng.below(500) * 1ms
+    skipper.spend(gone)
     skipper.press("{keys}n")
     waiter.press(keys)
+    if waiter.sees("HITS HIM") {
+      expect skipper.screen == waiter.screen
+      skipper.spend(500ms - gone)
+    }
+
+    expect skipper.game().now() > waiter.game().now()
     while waiter.game().now() < skipper.game().now() {
       waiter.wait(1)
       expect waiter.game().now() == skipper.game().now() or not waiter.sees("HITS HIM")
