@@ -1,6 +1,7 @@
 import ./adviser { advise }
+import ./board { Piece }
 import ./notation { army_announcing, at, move_of }
-import ./referee { refereed_tick }
+import ./referee { expect_hunted_down, refereed_tick }
 
 fn quiet_game() -> Game { Game { rng: random.new(0) } }
 
@@ -120,4 +121,47 @@ test "a king with endless stamps meets twelve enemies, and no rule is broken" {
   }
 
   expect most_enemies == 12 and game.wave() == 14
+}
+
+// A game on this tick, with nothing in the post and nothing announced.
+fn staged(now: Tick, king: Square, army: Army, seed: Int) -> Game {
+  var post = Post.new()
+  for _ in 0..now { _ = post.advance() }
+  Game { king, post, army, rng: random.new(seed) }
+}
+
+// They crowd around the king, and none of them can strike from where it stands.
+fn crowd_around(king: Square, size: Int, edit rng: random.Rng) -> Army {
+  var army = Army.new()
+  for index in 0..size {
+    piece = Piece.all[index % 3]
+    nearest = all_squares
+      .filter(square => square != king and not army.occupies(square))
+      .filter(square => not piece.reaches(square, king))
+      .sorted_by(square => square.steps_to(king))
+    army.enlist(piece, nearest[rng.below(4)])
+  }
+
+  army
+}
+
+test "on every square and in every wave, a crowd that's in its own way still gets him" (seed: Int) {
+  set_time_limit(120s)
+  var rng = random.stream(seed, 1)
+  for king in all_squares {
+    now = rng.below(12 * 48)
+    army = crowd_around(king, min(3 + now / 48, 12) - rng.below(3), edit rng)
+    var game = staged(now, king, army, seed)
+    expect_hunted_down(edit game, now)
+  }
+}
+
+// No knight can get at h1 until a rook has made way for a bishop, and that bishop has moved too.
+test "so does one that has boxed itself in" (seed: Int) {
+  var army = Army.new()
+  for name in ["e1", "e3", "f4", "h4"] { army.enlist(:rook, at(name)) }
+  for name in ["f2", "g1", "g3", "h2"] { army.enlist(:bishop, at(name)) }
+  for name in ["f1", "f3", "g2", "h3"] { army.enlist(:knight, at(name)) }
+  var game = staged(10 * 48, at("h1"), army, seed)
+  expect_hunted_down(edit game, 10 * 48)
 }
