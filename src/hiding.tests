@@ -1,4 +1,6 @@
 // No square is safe: a king who's left alone falls within 120 ticks.
+import codec
+import sha256
 import ./adviser { advise }
 import ./board { Direction, Square, all_squares }
 import ./game { Game }
@@ -57,4 +59,19 @@ test "hiding in a corner and answering the warnings doesn't outlast twenty waves
   var game = Game.new(each(0..6))
   _ = hide(edit game, at(each("a1", "h1", "a8", "h8")), until: 20 * 48)
   expect game.is_over()
+}
+
+// Players know a seed by its opening, so no change of tactics may alter it.
+test "up to tick 48, each seed plays as it always has" {
+  var record = ""
+  for seed in 0..256 {
+    var game = Game.new(seed)
+    while not game.is_over() and game.now() < 48 {
+      _ = hide(edit game, all_squares[seed % 64], until: game.now() + 1)
+      record.add("{game.king} {game.army.enemies} {game.loose_stamps}\n")
+    }
+  }
+
+  expect codec.hex(sha256.sha256(record))
+    == "d8f0a4dcb579cdcf1b4a094af7ea56d34d3b9690f377f2084ec19758262565f1"
 }
