@@ -19,6 +19,7 @@
 16. The same letters on the same ticks give the same game and the same replay, whether I skip or wait.
 17. A skip never passes more than eight ticks, nor goes beyond the arrival of the last letter in the post.
 18. He never falls during a skip, and no skip passes a tick on which I'd have seen a warning.
+19. No square is safe. If I mail nothing more, he falls within 120 ticks of my last letter's arrival, or of the start if I never wrote.
 
 ## Other rules
 - The board is 8 by 8, and the king starts on e4 with two stamps. If several letters arrive on one tick, he takes all of those steps on that tick, capturing and collecting along the way.
@@ -34,6 +35,7 @@
 - A wave lasts 48 ticks. The first has three enemies, and each later one has one more, up to twelve. A missing enemy joins every fourth tick, unannounced, on the edge and at least three steps from the king.
 - In the first wave, rooks give 9 ticks' notice, bishops 8 and knights 7. Each wave takes a tick off, down to 3. There needn't be a way out, so a king with no stamp may be doomed.
 - An enemy aims at where the letters already mailed will have put the king, or as near to it as it can get. Enemies keep off each other's paths and landing squares.
+- Once more than 48 ticks have gone by without a move being aimed at him, the enemies hunt him until one is. The enemy that can land on him soonest takes that way, even if it leads away from him at first, and the others keep off it. If none can get through, they fall back to make room. Letters don't put a hunt off, and there's none up to tick 48.
 - Nothing can be mailed during a pause. The game also pauses while the terminal is too small.
 - Either kind of pause keeps the part of the tick that had gone by, and play resumes with what was left of it, however little. A pause may lose a twentieth of a second at most.
 - N, with or without Shift, skips eight ticks at once. It stops sooner only on the tick that the last letter in the post arrives, or that any move is marked HITS HIM.

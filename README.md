@@ -1,6 +1,6 @@
 # The King by Post
 
-A terminal game. Enemy rooks, bishops and knights are closing in on your king, and you can only reach him by post. Each key mails a one-step order, which arrives four ticks (two seconds) later. The postbag holds six ordinary letters, and while it's full, a key that asks for another mails nothing. An express letter arrives on the next tick, so it can overtake the others. It takes no place in the postbag, but it costs a stamp. Collect stamps and survive. When he falls, a replay shows each order beside the danger that it was meant to avoid, or that it led him into. It can also show his last chance, and you can take over at any moment to practice.
+A terminal game. Enemy rooks, bishops and knights are closing in on your king, and you can only reach him by post. Each key mails a one-step order, which arrives four ticks (two seconds) later. The postbag holds six ordinary letters, and while it's full, a key that asks for another mails nothing. An express letter arrives on the next tick, so it can overtake the others. It takes no place in the postbag, but it costs a stamp. Collect stamps and survive. No square is safe: if you stop writing, he falls within 120 ticks of your last letter's arrival. When he falls, a replay shows each order beside the danger that it was meant to avoid, or that it led him into. It can also show his last chance, and you can take over at any moment to practice.
 
     stet build
     tmp/main
@@ -76,6 +76,7 @@ The proofs stop at the game's state, and say nothing of how it's drawn. Nor do t
 - All drawing, including that of the route, the warnings, the advice, the postbag's count, the replay's rows and captions, the ways out, the seed and the word PRACTICE.
 - The clock, the time that a pause keeps, the half second after a skip, the two delays of the post, the pause while the terminal is too small, and the replay's pace.
 - The enemy's tactics, the waves, and when and where stamps fall.
+- That a king who's left alone falls within 120 ticks. It's tried on every square, in real games and against crowds drawn for any wave.
 - The value of the best time, and that `--seed` chooses the first game.
 - That a kept order has the same danger as before, that the news of the time comes back in practice, and that L's caption goes when the replay moves.
 

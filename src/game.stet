@@ -38,6 +38,7 @@ pub type Game {
   pub readonly loose_stamps: List<Square> = [],  // the ones that lie on the board
   pub readonly news: News = News {},
   pub readonly fatal_move: Move? = none,
+  last_attack: Tick = 0,  // when an enemy last aimed at the square where it expected the king
   rng: random.Rng,
 }
   // The game is over just if an enemy stands on the king.
@@ -376,8 +377,10 @@ fn Game.announce_moves(edit self) {
 
     due = @now() + tactics.notice(enemy.piece, @wave())
     target = @king_at(due)
-    if tactics.choose_move(@army, enemy, due, @king, target, edit @rng) is some(move) {
+    plan = tactics.choose_plan(@army, @now(), @last_attack, @king, target)
+    if tactics.choose_move(@army, enemy, due, @king, target, plan, edit @rng) is some(move) {
       @army.announce(index, move, @king)
+      if move.to == target { @last_attack = @now() }
     }
   }
 }

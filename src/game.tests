@@ -123,11 +123,13 @@ test "a king with endless stamps meets twelve enemies, and no rule is broken" {
   expect most_enemies == 12 and game.wave() == 14
 }
 
-// A game on this tick, with nothing in the post and nothing announced.
-fn staged(now: Tick, king: Square, army: Army, seed: Int) -> Game {
+// Leaves him alone from this tick. The worst that can be is that he was attacked just as his last
+// letter arrived, so the 120 ticks count from that attack.
+fn expect_siege_ends(now: Tick, last_attack: Tick, king: Square, army: Army, seed: Int) {
   var post = Post.new()
   for _ in 0..now { _ = post.advance() }
-  Game { king, post, army, rng: random.new(seed) }
+  var game = Game { king, post, army, last_attack, rng: random.new(seed) }
+  expect_hunted_down(edit game, since: last_attack)
 }
 
 // They crowd around the king, and none of them can strike from where it stands.
@@ -151,8 +153,9 @@ test "on every square and in every wave, a crowd that's in its own way still get
   for king in all_squares {
     now = rng.below(12 * 48)
     army = crowd_around(king, min(3 + now / 48, 12) - rng.below(3), edit rng)
-    var game = staged(now, king, army, seed)
-    expect_hunted_down(edit game, now)
+    for last_attack in [now, max(now - 48, 0)] {
+      expect_siege_ends(now, last_attack, king, army, seed)
+    }
   }
 }
 
@@ -162,6 +165,5 @@ test "so does one that has boxed itself in" (seed: Int) {
   for name in ["e1", "e3", "f4", "h4"] { army.enlist(:rook, at(name)) }
   for name in ["f2", "g1", "g3", "h2"] { army.enlist(:bishop, at(name)) }
   for name in ["f1", "f3", "g2", "h3"] { army.enlist(:knight, at(name)) }
-  var game = staged(10 * 48, at("h1"), army, seed)
-  expect_hunted_down(edit game, 10 * 48)
+  expect_siege_ends(10 * 48, last_attack: each(10, 9) * 48, at("h1"), army, seed)
 }

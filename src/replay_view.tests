@@ -252,7 +252,7 @@ test "a way out 20 ticks before the fall is his last chance" {
 }
 
 test "a way out 21 ticks before the fall isn't, so L pauses where it is and says so" {
-  var player = after_long_game(1117, 365, ".qqqqaa....qdq.q.c.")
+  var player = after_long_game(1738, 353, "Ww.q..C..www.zzz..")
   player.spend(400ms)
   position = player.replay().position()
   player.press("l")
@@ -266,8 +266,8 @@ test "a way out 21 ticks before the fall isn't, so L pauses where it is and says
   player.press("\x1b[D")
   expect not player.sees(no_chance)
 
-  // The way out is at tick 352, before that tick's order.
+  // The way out is at tick 340, before that tick's order.
   var replay = Replay.new(player.replay().journal)
-  while replay.game.now() < 352 { replay.advance() }
-  expect replay.journal.game.now() == 373 and not rescue.ways_out(replay.game, 373).is_empty()
+  while replay.game.now() < 340 { replay.advance() }
+  expect replay.journal.game.now() == 361 and not rescue.ways_out(replay.game, 361).is_empty()
 }

@@ -9,6 +9,10 @@ const ticks_between_recruits = 4
 const max_strength = 12
 const shortest_notice = 3
 
+// How long the general lets the king go unattacked before he plans a hunt. A king who's left alone
+// has to fall within 120 ticks, and the hunt needs the rest of those.
+const patience = 48
+
 pub type Wave = Int where it >= 1
 
 pub fn wave_at(now: Tick) -> Wave { now / ticks_per_wave + 1 }
@@ -44,14 +48,55 @@ pub fn choose_recruit(army: Army, now: Tick, king: Square, edit rng: Rng) -> Ene
   Enemy { piece: try scarcest, square: try rng.choice(entrances) }
 }
 
-// Returns the legal move that ends nearest to `target`, where the king is expected when it's due.
-// No two enemies aim at one square, so once the target is taken, the rest cover his ways out.
+pub type Plan =
+  | close_in          // everyone gets as near to the king as it can
+  | hunt(List<Move>)  // one enemy makes these moves, and the others keep out of its way
+  | make_room         // nobody can get through to him, so everyone falls back
+
+// Closing in isn't enough, since enemies that can't strike may end up walling the king in.
+// `last_attack` is when a move was last aimed at him, and `target` is where he's expected.
+pub fn choose_plan(army: Army, now: Tick, last_attack: Tick, king: Square, target: Square) -> Plan {
+  if now - last_attack <= patience { return :close_in }
+
+  // Nobody spoils the quickest way, so planning afresh for each move never puts the blow off.
+  ways = army.enemies.filter_map(enemy => shortest_way(army, enemy, now, king, target))
+  quickest = ways.min_by(way => way.arrival) else return :make_room
+  :hunt(quickest.moves)
+}
+
+// Moves that an enemy has yet to announce, and where and when they leave it.
+type Way { moves: List<Move>, end: Square, arrival: Tick }
+
+// The fewest moves that take this enemy to `target`, around its friends and their announced moves.
+fn shortest_way(army: Army, enemy: Enemy, now: Tick, king: Square, target: Square) -> Way? {
+  start = enemy.announced?.to else enemy.square
+  var ways = Deque<Way>(), reached = Set.of([start])
+  ways.push_back(Way { moves: [], end: start, arrival: enemy.announced?.due else now })
+  while ways.pop_front() is some(way) {
+    if way.end == target { return way }
+
+    due = way.arrival + notice(enemy.piece, wave_at(way.arrival))
+    for to in all_squares {
+      move = Move { piece: enemy.piece, from: way.end, to, due }
+      if not reached.has(to) and is_open(army, move, king, target) {
+        reached.add(to)
+        ways.push_back(Way { moves: way.moves + [move], end: to, arrival: due })
+      }
+    }
+  }
+
+  none
+}
+
+// Returns the legal move that best serves the plan. `target` is where the king is expected when
+// it's due. No two enemies aim at one square, so once that's taken, the rest cover his ways out.
 pub fn choose_move(
   army: Army,
   enemy: Enemy,
   due: Tick,
   king: Square,
   target: Square,
+  plan: Plan,
   edit rng: Rng,
 ) -> Move? {
   claim if result is some(move) {
@@ -61,14 +106,31 @@ pub fn choose_move(
   }
 
   var squares = all_squares.filter(to => {
-    army.allows(enemy.move_to(to, due), king)
-      and not target.is_between(enemy.square, to)
-      and not is_spoken_for(army, to)
-      and not crosses_a_landing(army, enemy.square, to)
+    is_open(army, enemy.move_to(to, due), king, target) and plan.allows(enemy.move_to(to, due))
   })
 
   rng.shuffle(edit squares)  // This settles ties at random.
-  enemy.move_to(try squares.min_by(to => squared_distance(to, target)), due)
+  sign = if plan is :make_room { -1 } else { 1 }
+  enemy.move_to(try squares.min_by(to => sign * squared_distance(to, target)), due)
+}
+
+fn Plan.allows(self, move: Move) -> Bool {
+  :hunt(moves) = self else return true
+  if moves.first() is some(next) and next.from == move.from { return move.to == next.to }
+
+  moves.all(planned => not is_on_path(move.to, planned) and not is_on_path(planned.to, move))
+}
+
+// Whether the move is legal, and won't be spoiled by a friend or by a king on `target`.
+fn is_open(army: Army, move: Move, king: Square, target: Square) -> Bool {
+  army.allows(move, king)
+    and not target.is_between(move.from, move.to)
+    and not is_spoken_for(army, move.to)
+    and not crosses_a_landing(army, move.from, move.to)
+}
+
+fn is_on_path(square: Square, move: Move) -> Bool {
+  square == move.to or square.is_between(move.from, move.to)
 }
 
 // These two keep friends out of each other's way, so that only the king can spoil a move.
@@ -77,7 +139,7 @@ fn is_spoken_for(army: Army, square: Square) -> Bool {
     enemy.announced is some(move) and is_in_the_way(square, move)
   }
 
-  army.coming_moves().any(move => square == move.to or square.is_between(move.from, move.to))
+  army.coming_moves().any(move => is_on_path(square, move))
 }
 
 fn crosses_a_landing(army: Army, from: Square, to: Square) -> Bool {

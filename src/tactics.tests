@@ -2,10 +2,16 @@ import ./notation { army_announcing, at, move_of }
 
 const king = at("e4")
 
-fn chosen_square(take army: Army, piece: Piece, from: Str, target: Str) -> Square? {
+fn chosen_square(
+  take army: Army,
+  piece: Piece,
+  from: Str,
+  target: Str,
+  plan: Plan = :close_in,
+) -> Square? {
   var rng = random.new(0)
   army.enlist(piece, at(from))
-  choose_move(army, Enemy { piece, square: at(from) }, 9, king, at(target), edit rng)?.to
+  choose_move(army, Enemy { piece, square: at(from) }, 9, king, at(target), plan, edit rng)?.to
 }
 
 test "an enemy strikes where the king is expected" {
@@ -27,6 +33,35 @@ test "a piece that's boxed in announces nothing" {
   var army = Army.new()
   army.enlist(:knight, at("b2"))
   expect chosen_square(army, :bishop, "a1", "e4") is none
+}
+
+fn army_of(enemies: [(Piece, Str)]) -> Army {
+  var army = Army.new()
+  for (piece, name) in enemies { army.enlist(piece, at(name)) }
+  army
+}
+
+test "after more than 48 ticks with no attack, the enemy with the quickest way hunts him" {
+  army = army_of([(:knight, "a8"), (:bishop, "g1"), (:rook, "a1")])
+  expect choose_plan(army, 58, last_attack: 10, at("h1"), at("h1")) == :close_in
+  expect choose_plan(army, 59, last_attack: 10, at("h1"), at("h1")) == :hunt([
+    move_of(:rook, "a1-a2", 67),
+    move_of(:rook, "a2-h2", 75),
+    move_of(:rook, "h2-h1", 83),
+  ])
+}
+
+test "the hunter follows its way, and the others keep off it" {
+  hunt = Plan.hunt([move_of(:rook, "a1-a4", 9), move_of(:rook, "a4-e4", 18)])
+  expect chosen_square(Army.new(), :rook, "a1", "e4", hunt) == at("a4")
+  expect chosen_square(Army.new(), :knight, "c2", "e4", hunt) == at("e3")
+  expect chosen_square(Army.new(), :rook, "c8", "e4", hunt) == at("c5")
+}
+
+test "if nobody can get through to him, they fall back" {
+  army = army_of([(:bishop, "g1"), (:bishop, "h2"), (:rook, "g2")])
+  expect choose_plan(army, 49, last_attack: 0, at("h1"), at("h1")) == :make_room
+  expect chosen_square(Army.new(), :bishop, "g1", "h1", :make_room) == at("a7")
 }
 
 test "each wave gives less notice, down to three ticks" {
