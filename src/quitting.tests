@@ -1,4 +1,5 @@
 // Being asked whether to quit, as the player meets it.
+import random
 import ./player { Player }
 
 const question = "Quit? Press Y or N."
@@ -38,4 +39,72 @@ test "Enter and a second Esc leave the question, and N returns to the same repla
 
   player.press("N")
   expect player.screen == before and player.sees("Replay, paused") and player.sees("Tick 3 ")
+}
+
+// Where the question can come up. The rook takes an idle king at tick 19.
+const situations: List<Text> = [
+  "",                             // a game
+  " .p",                          // a paused one, with a stamp readied
+  ".".repeat(17),                 // just before the fall
+  ".".repeat(20),                 // just after it
+  "..www{".".repeat(14)}",        // a replay that's playing
+  "{".".repeat(26)}l",            // one that shows his last chance
+  "{".".repeat(26)}lt",           // a practice game whose clock waits
+  "{".".repeat(26)}ltD",          // one that's running
+  "{".".repeat(26)}ltp........",  // its replay
+]
+
+const other_keys = ["w", "A", " ", "p", "l", "t", "b", "\r", home, right, escape]
+
+fn Player.in_situation(script: Str) -> Player {
+  var player = Player.at_title((80, 22))
+  player.play("\r{script}")
+  player
+}
+
+test "wherever I'm asked, and whatever I press meanwhile, N leaves it as if I never was" (
+  seed: Int,
+) {
+  set_time_limit(120s)
+  var rng = random.stream(seed, 1)
+  for script in situations {
+    var asked = Player.in_situation(script), unasked = Player.in_situation(script)
+    for _ in 0..8 {
+      asked.press(escape)
+      before = asked.screen
+      for _ in 0..rng.below(4) {
+        asked.press(other_keys[rng.below(other_keys.size)])
+        asked.spend(rng.below(4000) * 1ms)
+      }
+
+      expect asked.screen == before and asked.sees(question) and not asked.sees("…")
+      asked.press(["n", "N"][rng.below(2)])
+      expect asked.screen == unasked.screen and not asked.session.has_quit()
+
+      // If any part of a tick were lost or gained, they would soon be out of step.
+      for _ in 0..4 {
+        time = rng.below(250) * 1ms
+        asked.spend(time)
+        unasked.spend(time)
+        expect asked.screen == unasked.screen
+      }
+    }
+  }
+}
+
+test "wherever I'm asked, and at any size, just Y quits" {
+  var player = Player.in_situation(situations[each(0..situations.size)])
+  player.resize(each((80, 22), (40, 10)))
+  player.press("yY")
+  player.press(escape)
+  for key in other_keys { player.press(key) }
+  expect player.sees(question) and not player.session.has_quit()
+  player.press(each("y", "Y"))
+  expect player.session.has_quit()
+}
+
+test "on the title screen, Esc quits at once" {
+  var player = Player.at_title(each((80, 22), (40, 10)))
+  player.press(escape)
+  expect player.session.has_quit()
 }
