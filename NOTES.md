@@ -20,6 +20,7 @@
 17. A skip never passes more than eight ticks, nor goes beyond the arrival of the last letter in the post.
 18. He never falls during a skip, and no skip passes a tick on which I'd have seen a warning.
 19. No square is safe. If I mail nothing more, he falls within 120 ticks of my last letter's arrival, or of the start if I never wrote.
+20. Being asked whether to quit changes nothing in the game or its replay.
 
 ## Other rules
 - The board is 8 by 8, and the king starts on e4 with two stamps. If several letters arrive on one tick, he takes all of those steps on that tick, capturing and collecting along the way.
@@ -43,7 +44,7 @@
 - N mails nothing, costs nothing and leaves a readied stamp readied. Keys count in the order that they're pressed, so a letter typed just after N is mailed on the new tick.
 - N works in practice too. It does nothing while any move is marked HITS HIM, while a practice game's clock waits, during either kind of pause, after the fall, on the title screen or in a replay. It isn't held for later, and the clock keeps its pace.
 - The panels list letters and moves soonest first, except that the moves marked HITS HIM go at the top. If a panel has too few rows, it counts the rest. The board still marks every landing square.
-- The line under the board gives the first of these that applies: the pause, the soonest move that would catch him, a readied stamp, a refused express letter, "The postbag is full.", and any other news. Space with no stamp counts as a refused express letter.
+- The line under the board gives the first of these that applies: the question whether to quit, the pause, the soonest move that would catch him, a readied stamp, a refused express letter, "The postbag is full.", and any other news. Space with no stamp counts as a refused express letter.
 - The screen never urges a letter that can't be sent. A blow's warning is followed by the words about a readied stamp or a refused express letter, or else by the first of these that's true:
   1. An ordinary letter would be too late, and there's no stamp: "The post is too slow, and you have no stamp."
   2. An ordinary letter would be too late: "Only express is fast enough!"
@@ -64,5 +65,6 @@
 - T takes over at any moment but the last. Everything is as it stood then, and the line under the board has the news of that time too. But no stamp is readied, and refused letters are forgotten. Later orders are dropped, and the next letter takes the next number. The same letters on the same ticks give the same game.
 - A practice game's clock waits for a letter or for P, and the first tick comes a whole half second after that. Space works meanwhile, but neither it nor a refused letter starts the clock. While it waits, the line for the best time says "The clock waits for your first letter, or for P."
 - The header says PRACTICE throughout a practice game and its replay. That replay runs from tick 0. A kept order keeps its danger, but its outcome and where it left him are what happened this time. As in a real game, one that was too late stays so, even if a new letter saves him.
-- B forgets the practice game, and returns to the real game's replay, paused where it was last left, however many times T was pressed. It works throughout a practice game and its replay, even just after the fall or while the terminal is too small.
+- B forgets the practice game, and returns to the real game's replay, paused where it was last left, however many times T was pressed. It works throughout a practice game and its replay, even just after the fall or while the terminal is too small, but not while Esc is asking.
 - L, T and B work with or without Shift, and do nothing elsewhere.
+- Esc's question takes the place of a replay's caption, or of the request for a larger terminal. It keeps the part of a tick, of a replay's step or of the three seconds after the fall that had gone by. Ctrl-Z still suspends the program while it asks.

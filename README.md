@@ -12,9 +12,11 @@ It needs a UTF-8 terminal of at least 80 by 22. From 96 by 30, it draws a larger
 
     Q W E    ↖ ↑ ↗      The arrows and the keypad work too, and S is the same as X.
     A   D    ← ♚ →      For express, hold Shift with a letter or an arrow, or press Space first.
-    Z X C    ↙ ↓ ↘      N skips the wait, P pauses, and Esc quits.
+    Z X C    ↙ ↓ ↘      N skips the wait, P pauses, and Esc asks whether to quit.
 
 **N**, with or without Shift, runs the game on at once by up to eight ticks. If there are letters in the post, it stops when the last of them arrives. It also stops as soon as any move is marked HITS HIM, and does nothing until every mark is cleared. A skipped tick counts like any other, and the next comes half a second later. It works in practice too, once the clock has started.
+
+**Esc**, in a game or a replay, asks "Quit? Press Y or N." Everything stands still until you answer, with or without Shift, and other keys do nothing. N goes back to things just as they were, and doesn't skip. On the title screen Esc quits at once, and Ctrl-C does so everywhere.
 
 On the board, `×5` means that an enemy lands there in five ticks, `↗3` that a letter brings the king there in three, `+` that more letters will, `♔` is where his route ends, and `▣` is a stamp, which moves to the square's corner if an enemy stands on it. A letter that arrives on the same tick as a blow is in time. The king captures any enemy that he steps on.
 
@@ -69,6 +71,9 @@ Practice:
 - No tick passes while the clock waits. The wait ends just with P, or with a letter that isn't refused.
 - Practice leaves the best time and the next seed alone. However many times you take over, going back gives the real game's replay as you left it, paused.
 
+Quitting:
+- For as long as you're being asked whether to quit, no key and no delay changes the game, its record, the replay, the best time or the next seed.
+
 The proofs stop at the game's state, and say nothing of how it's drawn. Nor do they rule out a panic. The program checks as it runs that indexes and numbers are in range, that no letter, tick or skip comes after the fall, and that L is only used on a finished game.
 
 ## What's only tested
@@ -77,6 +82,7 @@ The proofs stop at the game's state, and say nothing of how it's drawn. Nor do t
 - The clock, the time that a pause keeps, the half second after a skip, the two delays of the post, the pause while the terminal is too small, and the replay's pace.
 - The enemy's tactics, the waves, and when and where stamps fall.
 - That a king who's left alone falls within 120 ticks. It's tried on every square, in real games and against crowds drawn for any wave.
+- Where Esc asks, what the answers do, and the time that the question keeps.
 - The value of the best time, and that `--seed` chooses the first game.
 - That a kept order has the same danger as before, that the news of the time comes back in practice, and that L's caption goes when the replay moves.
 

@@ -7,6 +7,7 @@ pub type Screen = title | playing(Desk) | replaying(Replay)
 
 pub type App {
   pub screen: Screen = :title,
+  pub is_asking_to_quit: Bool = false,  // the screen stands still meanwhile
   pub readonly best_time: Tick? = none,
   next_seed: Int,
   real_replay: Replay? = none,  // set aside for as long as the screen shows practice
@@ -25,6 +26,16 @@ pub type App {
 pub fn App.new(seed: Int) -> App { App { next_seed: seed } }
 
 pub fn App.is_practice(self) -> Bool { @real_replay is not none }
+
+// Nothing has changed, except perhaps that a game's clock has stopped.
+pub spec fn App.has_stood_still_since(self, earlier: App) -> Bool {
+  identical(self, App { ..earlier, screen: @screen })
+    and if @screen is :playing(desk) and earlier.screen is :playing(before) {
+      desk.has_stood_still_since(before)
+    } else {
+      identical(@screen, earlier.screen)
+    }
+}
 
 pub fn App.start_game(edit self) {
   claim @screen is :playing(desk) and desk.journal.seed == old @next_seed and not @is_practice()

@@ -57,6 +57,10 @@ pub fn Desk.taking_over(replay: Replay) -> Desk {
 
 pub fn Desk.game(self) -> read Game { @journal.game }
 
+pub spec fn Desk.has_stood_still_since(self, earlier: Desk) -> Bool {
+  identical(self, Desk { ..earlier, metronome: @metronome })
+}
+
 pub fn Desk.remark(self) -> Remark? {
   (remark, made_at) = try @last_remark
   if @game().now() - made_at < remark_ticks { remark } else { none }

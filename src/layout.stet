@@ -21,7 +21,7 @@ fn page_size(scale: Scale) -> (Size, Size) {
 
 // Centers a page at the largest scale that fits. If none does, it returns false. `content` isn't
 // run then, and so its timers stop: nobody loses a game that they can't see.
-pub fn page(content: fn(Scale)) -> Bool {
+pub fn page(is_asking: Bool, content: fn(Scale)) -> Bool {
   var fits = true
   ui.with_size((columns, rows) => {
     for scale in reverse Scale.all {
@@ -36,6 +36,8 @@ pub fn page(content: fn(Scale)) -> Bool {
     }
 
     fits = false
+    if is_asking { return quit_question() }
+
     (width, height) = page_size(:small)
     ui.text("Paused. Please enlarge the terminal to {width} by {height}.")
   })
@@ -65,6 +67,8 @@ pub fn header(game: Game, is_practice: Bool, subtitle: Str) {
 
   ui.label("  {subtitle}", style: look.muted)
 }
+
+pub fn quit_question() { ui.text("Quit? Press Y or N.", style: look.royal) }
 
 pub fn epitaph(fatal: Move) {
   ui.label(

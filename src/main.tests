@@ -11,11 +11,12 @@ with Env = FakeEnv.new(),
   Stdout, Console = FakeStdout.new(),
   Terminal = FakeTerminal.new()
 
-test "Esc quits, and the terminal is put back" {
-  // If the Esc were lost, the program would rightly keep running.
+test "Esc and Y quit, and the terminal is put back" {
+  // If a key were lost, the program would rightly keep running.
   run_as_written()
   Stdin.after(1s, "\r")
   Stdin.after(2s, "\x1b")
+  Stdin.after(3s, "y")
   expect main() == 0 and Terminal.mode is :normal
   expect Stdout.out.contains("In the post")
 }
@@ -25,11 +26,12 @@ test "--seed chooses the game" {
   Env.arguments = ["--seed", "1"]
   Stdin.after(1s, "\r")
   Stdin.after(12s, "\x1b")
+  Stdin.after(13s, "y")
   expect main() == 0
 
-  // Only the cells that change are sent, so play them on an emulator, until it leaves the screen.
+  // Only the cells that change are sent, so play them on an emulator, until it asks to quit.
   var screen = tui.Pane.new(80, 24, 0)
-  _ = screen.push(Stdout.out.cut_bytes("\x1b[?1049l").0)
+  _ = screen.push(Stdout.out.cut_bytes("Quit?").0)
   expect screen.frame(0).text().contains("The rook takes the king on e4. He survived for 0:09.")
   expect Stdout.out.contains("h7-e7") and Stdout.out.contains("e7-e4")
 }
@@ -38,6 +40,15 @@ test "Ctrl-C isn't a success" {
   run_as_written()
   Stdin.after(1s, "\x03")
   expect main() == 130
+}
+
+test "an arrow whose bytes come 80 ms apart doesn't quit, and Ctrl-C doesn't wait for an answer" {
+  run_as_written()
+  Stdin.after(1s, "\r")
+  Stdin.after(2s, "\x1b")
+  Stdin.after(2080ms, "[A")
+  Stdin.after(3s, "\x03")
+  expect main() == 130 and Stdout.out.contains("Quit?")
 }
 
 test "the terminal is put back after SIGTERM" {

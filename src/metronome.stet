@@ -1,13 +1,19 @@
 // Says when the next tick is due, counting only the time that's spent in play. `now` is how long
 // the program has been running.
+import bytes { Bytes }
+
 pub const tick_time = 500ms
 
 pub type Metronome {
-  pub readonly since: Duration? = none,     // its latest start or beat, or none while it's stopped
-  pub readonly wait: Duration = tick_time,  // from then, or from its next start, to the next beat
+  pub readonly since: Duration? = none,  // its latest start or beat, or none while it's stopped
+  pub readonly wait: Duration,           // from then, or from its next start, to the next beat
 }
 
-pub fn Metronome.new() -> Metronome { Metronome {} }
+pub Metronome is Bytes  // for a timer that a view keeps between its passes
+
+pub fn Metronome.new(first_wait: Duration = tick_time) -> Metronome {
+  Metronome { wait: first_wait }
+}
 
 // Starting and stopping can be repeated, as a view repeats them on every pass.
 pub fn Metronome.start(edit self, now: Duration) { @since = @since else now }

@@ -8,15 +8,19 @@ import ./game { Game }
 import ./keys
 import ./layout
 import ./look
-import ./metronome { Metronome }
 import ./post { Tick, postbag_size }
+import ./timers
 
 const stamp_ready_text = "The next letter goes by express."
 const no_stamps_text = "You have no stamps, so nothing goes by express."
 const postbag_full_text = "The postbag is full."
 
-pub fn show(edit desk: Desk, scale: Scale, is_practice: Bool, best_time: Tick?) {
-  if not desk.game().is_over() { handle_events(edit desk) }
+pub fn show(edit desk: Desk, scale: Scale, is_practice: Bool, is_asking: Bool, best_time: Tick?) {
+  if is_asking {
+    desk.metronome.stop(ui.elapsed())
+  } else if not desk.game().is_over() {
+    handle_events(edit desk)
+  }
 
   // The footer has no room for this key.
   back = if is_practice { "B back to the real game's replay" } else { "" }
@@ -26,7 +30,7 @@ pub fn show(edit desk: Desk, scale: Scale, is_practice: Bool, best_time: Tick?) 
     moves_panel(desk.game())
   })
 
-  status_line(desk)
+  if is_asking { layout.quit_question() } else { status_line(desk) }
   if desk.is_waiting {
     ui.label("The clock waits for your first letter, or for P.", style: look.royal)
   } else if best_time is some(ticks) {
@@ -45,16 +49,7 @@ fn handle_events(edit desk: Desk) {
   if desk.is_waiting { return }
 
   if keys.is_letter_pressed('N') { desk.skip() }
-  if is_tick_due(edit desk.metronome) { desk.tick() }
-}
-
-// `ui.every` would start the tick afresh after a pause, so each wait has a timer of its own.
-fn is_tick_due(edit metronome: Metronome) -> Bool {
-  now = ui.elapsed()
-  metronome.start(now)
-  is_due = ui.after("tick after {(metronome.since else now).micros()}", metronome.wait)
-  if is_due { metronome.beat(now) }
-  is_due
+  if timers.is_beat_due(edit desk.metronome) { desk.tick() }
 }
 
 // Returns false if this isn't a direction key.

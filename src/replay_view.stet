@@ -10,6 +10,7 @@ import ./look
 import ./post { Service, Tick }
 import ./replay { Replay, Verdict, hindsight_ticks }
 import ./rescue { Choice }
+import ./timers
 
 // The replay hurries through the ticks, and lingers on each order.
 const time_per_tick = 200ms
@@ -30,8 +31,12 @@ table outcome_style(outcome: Outcome) -> Style {
   :too_late or :struck                   => look.danger
 }
 
-pub fn show(edit replay: Replay, scale: Scale, is_practice: Bool) {
-  handle_events(edit replay)
+pub fn show(edit replay: Replay, scale: Scale, is_practice: Bool, is_asking: Bool) {
+  if not is_asking { handle_keys(edit replay) }
+  delay = if replay.is_at_order() { time_per_order } else { time_per_tick }
+  if replay.is_playing and timers.after("step {replay.position()}", delay, is_held: is_asking) {
+    replay.advance()
+  }
 
   danger = replay.current_order()?.danger
   pending = replay.game.army.coming_moves().first_where(move => danger == some(move))
@@ -44,12 +49,12 @@ pub fn show(edit replay: Replay, scale: Scale, is_practice: Bool) {
     ui.label(" L last chance · T take over{back}", style: look.muted)
   })
 
-  caption(replay)
+  if is_asking { layout.quit_question() } else { caption(replay) }
   toggle = if replay.is_playing { "pause" } else { "play" }
   layout.footer("Space {toggle} · ←→ step · ↑↓ order · Home/End · Enter new game · Esc quit")
 }
 
-fn handle_events(edit replay: Replay) {
+fn handle_keys(edit replay: Replay) {
   if ui.is_pressed(:char(' ')) { replay.toggle_playing() }
   if ui.is_pressed(:left) { replay.step_back() }
   if ui.is_pressed(:right) { replay.step_forward() }
@@ -58,9 +63,6 @@ fn handle_events(edit replay: Replay) {
   if ui.is_pressed(:home) { replay.seek(0) }
   if ui.is_pressed(:end) { replay.seek(replay.length()) }
   if keys.is_letter_pressed('L') { replay.to_last_chance() }
-
-  delay = if replay.is_at_order() { time_per_order } else { time_per_tick }
-  if replay.is_playing and ui.after("step {replay.position()}", delay) { replay.advance() }
 }
 
 fn orders_panel(replay: Replay) {

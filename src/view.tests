@@ -170,7 +170,7 @@ const some_keys = [
   "b", "n",
 ]
 
-test "whatever is pressed, at whatever size, Esc still quits" (inputs: [Input; 12], is_over: Bool) {
+test "whatever is pressed, at whatever size, Esc and Y quit" (inputs: [Input; 12], is_over: Bool) {
   var player = Player.in_game()
   if is_over { player.wait_for("Replay") }
   for input in inputs {
@@ -181,7 +181,8 @@ test "whatever is pressed, at whatever size, Esc still quits" (inputs: [Input; 1
     }
   }
 
-  expect not player.session.has_quit()
   player.press("\x1b")
+  expect not player.session.has_quit()
+  player.press("y")
   expect player.session.has_quit()
 }

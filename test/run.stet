@@ -35,6 +35,8 @@ fn main() {
   wait_for(terminal, edit screen, "Stamps 1")
   wait_for(terminal, edit screen, "Time 0:01")
   terminal.add("\x1b".bytes)
+  wait_for(terminal, edit screen, "Quit? Press Y or N.")
+  terminal.add("y".bytes)
 
   // Read to the end, since it can't end while the terminal's buffer is full.
   while tasks.limit_waits(10s, () => terminal.next()) is not none {}
