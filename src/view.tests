@@ -46,6 +46,18 @@ test "play resumes with what was left of the tick, after P or a small terminal" 
   }
 }
 
+test "P pauses a game while the terminal is too small, and a second P doesn't resume it" {
+  var player = Player.in_game()
+  player.wait(17)
+  player.resize((40, 10))
+  player.press(each("pp", "p", "P"))
+  player.resize((80, 24))
+  player.wait(4)
+  expect player.sees("Tick 17 ") and player.sees("Paused. Press P to go on.")
+  player.play("p.")
+  expect player.sees("Tick 18 ")
+}
+
 test "a tick that falls due just as the game is paused isn't lost" {
   var player = Player.in_game()
   player.session.advance(each(500ms, 510ms))
