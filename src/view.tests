@@ -104,8 +104,39 @@ test "whatever interrupts it, the game ticks once for each half second of play" 
       :space => player.press(" ")
     }
 
-    if interruption is :pause and fits { is_paused = not is_paused }
+    // P never sets a game going that can't be seen.
+    if interruption is :pause { is_paused = not (is_paused and fits) }
     if interruption is :shrink | :restore | :enlarge { fits = interruption is not :shrink }
+  }
+}
+
+test "whatever is pressed while the terminal is too small, only P's pause has any effect" (
+  choices: [u8; 6],
+) {
+  (script, is_running) = each(
+    ("", false),                      // the title
+    ("\r..", true),                   // a game
+    ("\r..p", false),                 // a paused one
+    ("\r{".".repeat(20)}", false),    // just after the fall
+    ("\r{".".repeat(26)}", false),    // its replay
+    ("\r{".".repeat(26)}lt", false),  // a practice game whose clock waits
+    ("\r{".".repeat(26)}ltD", true),  // one that's running
+  )
+  keys = choices.map(choice => ["p", "P", "w", "A", " ", "n", "t", "\r"][choice % 8]).join("")
+  var player = Player.at_title((80, 22)), untouched = Player.at_title((80, 22))
+  player.play(script)
+  untouched.play(script)
+  if is_running and keys.lower_ascii().contains("p") { untouched.press("p") }
+  for (size, pressed) in [((40, 10), keys), ((80, 22), "")] {
+    player.resize(size)
+    untouched.resize(size)
+    player.press(pressed)
+  }
+
+  for _ in 0..8 {
+    expect player.screen == untouched.screen
+    player.wait(1)
+    untouched.wait(1)
   }
 }
 
