@@ -6,7 +6,7 @@ A terminal game. Enemy rooks, bishops and knights are closing in on your king, a
     tmp/main
     tmp/main --seed 7    # a game that you can repeat
 
-It needs a UTF-8 terminal of at least 80 by 22. From 96 by 30, it draws a larger board.
+It needs a UTF-8 terminal of at least 80 by 22. From 96 by 30, it draws a larger board. While it's too small, the game waits. P there pauses a running game, so that it's still paused when the board fits again, but never resumes one or starts a practice game's clock.
 
 ## Keys
 
@@ -34,7 +34,7 @@ The letters:
 - A refused letter changes nothing in the game or in the record that's replayed.
 - No letter is lost or carried out twice. While the king lives, he takes one step for each on its arrival tick, and ties go by mailing order.
 - The route has a stop for every letter in transit, and if nothing more is mailed, he goes where it says, whatever the enemies do.
-- From a P that pauses the game to the next P, nothing is mailed and no tick passes.
+- From a P that pauses the game to the P that resumes it, nothing is mailed and no tick passes.
 
 The enemies:
 - A step goes one square the way that it's named, or nowhere if that's off the board. The pieces move, and pass over squares, as in chess.
@@ -79,7 +79,7 @@ The proofs stop at the game's state, and say nothing of how it's drawn. Nor do t
 ## What's only tested
 - Reading the keys, their order in a burst, and which key means what, in the game and in the replay.
 - All drawing, including that of the route, the warnings, the advice, the postbag's count, the replay's rows and captions, the ways out, the seed and the word PRACTICE.
-- The clock, the time that a pause keeps, the half second after a skip, the two delays of the post, the pause while the terminal is too small, and the replay's pace.
+- The clock, the time that a pause keeps, the half second after a skip, the two delays of the post, the pause and P while the terminal is too small, and the replay's pace.
 - The enemy's tactics, the waves, and when and where stamps fall.
 - That a king who's left alone falls within 120 ticks. It's tried on every square, in real games and against crowds drawn for any wave.
 - Where Esc asks, what the answers do, and the time that the question keeps.

@@ -40,6 +40,17 @@ pub fn show(edit desk: Desk, scale: Scale, is_practice: Bool, is_asking: Bool, b
   layout.footer("Arrows/QWE A D ZXC mail · Shift or Space express · N skip · P pause · Esc quit")
 }
 
+// Takes the place of `show` while the terminal is too small.
+pub fn wait_unseen(edit desk: Desk, is_asking: Bool) {
+  // No key sets a game going that the player can't see.
+  claim if old desk.is_paused { desk.is_paused }
+  claim desk.is_waiting == old desk.is_waiting and identical(desk.journal, old desk.journal)
+
+  desk.metronome.stop(ui.elapsed())
+  is_running = not (desk.is_paused or desk.is_waiting or desk.game().is_over())
+  if is_running and not is_asking and keys.is_letter_pressed('P') { desk.toggle_pause() }
+}
+
 fn handle_events(edit desk: Desk) {
   if keys.is_letter_pressed('P') { desk.toggle_pause() }
   if desk.is_paused { return desk.metronome.stop(ui.elapsed()) }

@@ -103,6 +103,22 @@ test "wherever I'm asked, and at any size, just Y quits" {
   expect player.session.has_quit()
 }
 
+test "the question outlasts a small terminal, where P does nothing while it's up" {
+  var player = Player.in_game()
+  player.spend(300ms)
+  player.press(escape)
+  player.resize((40, 10))
+  player.press("p")
+  player.resize((80, 24))
+  player.spend(2s)
+  expect player.sees(question)
+  player.press("n")
+  for (time, tick) in [(199ms, 0), (1ms, 1)] {
+    player.spend(time)
+    expect player.sees("Tick {tick} ")
+  }
+}
+
 test "on the title screen, Esc quits at once" {
   var player = Player.at_title(each((80, 22), (40, 10)))
   player.press(escape)

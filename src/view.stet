@@ -19,8 +19,9 @@ pub fn show(edit app: App) {
   }
 
   handle_keys_at_any_size(edit app)
-  fits = layout.page(app.is_asking_to_quit, scale => show_screen(edit app, scale))
-  if not fits and edit app.screen is :playing(desk) { desk.metronome.stop(ui.elapsed()) }
+  is_asking = app.is_asking_to_quit
+  fits = layout.page(is_asking, scale => show_screen(edit app, scale))
+  if not fits and edit app.screen is :playing(desk) { play_view.wait_unseen(edit desk, is_asking) }
 }
 
 fn handle_keys_at_any_size(edit app: App) {
