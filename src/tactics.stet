@@ -69,19 +69,22 @@ type Way { moves: List<Move>, end: Square, arrival: Tick }
 
 // The fewest moves that take this enemy to `target`, around its friends and their announced moves.
 fn shortest_way(army: Army, enemy: Enemy, now: Tick, king: Square, target: Square) -> Way? {
-  start = enemy.announced?.to else enemy.square
-  var ways = Deque<Way>(), reached = Set.of([start])
-  ways.push_back(Way { moves: [], end: start, arrival: enemy.announced?.due else now })
-  while ways.pop_front() is some(way) {
-    if way.end == target { return way }
+  end = enemy.announced?.to else enemy.square
+  start = Way { moves: [], end, arrival: enemy.announced?.due else now }
+  if end == target { return start }
 
+  var ways = Deque<Way>(), reached = Set.of([end])
+  ways.push_back(start)
+  while ways.pop_front() is some(way) {
     due = way.arrival + notice(enemy.piece, wave_at(way.arrival))
-    for to in all_squares {
+    for to in all_squares.filter(square => enemy.piece.reaches(way.end, square)) {
       move = Move { piece: enemy.piece, from: way.end, to, due }
-      if not reached.has(to) and is_open(army, move, king, target) {
-        reached.add(to)
-        ways.push_back(Way { moves: way.moves + [move], end: to, arrival: due })
-      }
+      if reached.has(to) or not is_open(army, move, king, target) { continue }
+
+      longer = Way { moves: way.moves + [move], end: to, arrival: due }
+      if to == target { return longer }
+      reached.add(to)
+      ways.push_back(longer)
     }
   }
 
