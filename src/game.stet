@@ -331,7 +331,7 @@ fn carry_out(
 
     // He has taken just what lay on his way so far.
     invariant king == walk(old king, done)
-    invariant army.enemies == uncaptured(old army.enemies, old king, done)
+    invariant army.enemies == uncaptured(old army.enemies, old king, done)  // These are left.
     invariant loose_stamps == uncollected(old loose_stamps, old king, done)
 
     proof one_more_capture(old army.enemies, old king, letters, index)
