@@ -1,12 +1,10 @@
 // Practice, as the player meets it.
 import random
+import ./keyboard { down, end, home }
 import ./notation { at }
 import ./player { Player }
 
 const waiting = "The clock waits for your first letter, or for P."
-const home = "\x1b[H"
-const end = "\x1b[F"
-const down = "\x1b[B"
 
 // Plays a real game on the smallest screen, until its replay starts.
 fn after_real_game(script: Str) -> Player {

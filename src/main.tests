@@ -3,6 +3,7 @@ import sockets { FakeSignals }
 import system { FakeEnv, FakeLog, FakeStdin, FakeStdout }
 import unix { FakeTerminal }
 import extra/tui
+import ./keyboard { ctrl_c, escape }
 
 with Env = FakeEnv.new(),
   Log = FakeLog.new(),
@@ -15,7 +16,7 @@ test "Esc and Y quit, and the terminal is put back" {
   // If a key were lost, the program would rightly keep running.
   run_as_written()
   Stdin.after(1s, "\r")
-  Stdin.after(2s, "\x1b")
+  Stdin.after(2s, escape)
   Stdin.after(3s, "y")
   expect main() == 0 and Terminal.mode is :normal
   expect Stdout.out.contains("In the post")
@@ -25,7 +26,7 @@ test "--seed chooses the game" {
   run_as_written()
   Env.arguments = ["--seed", "1"]
   Stdin.after(1s, "\r")
-  Stdin.after(12s, "\x1b")
+  Stdin.after(12s, escape)
   Stdin.after(13s, "y")
   expect main() == 0
 
@@ -38,16 +39,16 @@ test "--seed chooses the game" {
 
 test "Ctrl-C isn't a success" {
   run_as_written()
-  Stdin.after(1s, "\x03")
+  Stdin.after(1s, ctrl_c)
   expect main() == 130
 }
 
 test "an arrow whose bytes come 80 ms apart doesn't quit, and Ctrl-C doesn't wait for an answer" {
   run_as_written()
   Stdin.after(1s, "\r")
-  Stdin.after(2s, "\x1b")
+  Stdin.after(2s, escape)
   Stdin.after(2080ms, "[A")
-  Stdin.after(3s, "\x03")
+  Stdin.after(3s, ctrl_c)
   expect main() == 130 and Stdout.out.contains("Quit?")
 }
 

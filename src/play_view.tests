@@ -1,17 +1,18 @@
 import random
+import ./keyboard { down, end, home, left, page_down, page_up, right, shift_left, shift_up, up }
 import ./notation { at }
 import ./player { Player }
 
 test "each direction key mails its step" {
   (same_keys, step) = each(
-    (["w", "8", "\x1b[A"], "↑ to e5"),
-    (["e", "9", "\x1b[5~"], "↗ to f5"),
-    (["d", "6", "\x1b[C"], "→ to f4"),
-    (["c", "3", "\x1b[6~"], "↘ to f3"),
-    (["x", "s", "\x1b[B"], "↓ to e3"),
-    (["z", "1", "\x1b[F"], "↙ to d3"),
-    (["a", "4", "\x1b[D"], "← to d4"),
-    (["q", "7", "\x1b[H"], "↖ to d5"),
+    (["w", "8", up], "↑ to e5"),
+    (["e", "9", page_up], "↗ to f5"),
+    (["d", "6", right], "→ to f4"),
+    (["c", "3", page_down], "↘ to f3"),
+    (["x", "s", down], "↓ to e3"),
+    (["z", "1", end], "↙ to d3"),
+    (["a", "4", left], "← to d4"),
+    (["q", "7", home], "↖ to d5"),
   )
   var player = Player.in_game()
   player.press(same_keys[each(0..3)])
@@ -20,7 +21,7 @@ test "each direction key mails its step" {
 
 test "a capital, Shift or Space sends one letter by express, ahead of the others" {
   var player = Player.in_game()
-  player.press("w{each("A", "\x1b[1;2D", " a")}w")
+  player.press("w{each("A", shift_left, " a")}w")
   expect player.sees("#2 ← ▣ to d4 in 1") and player.sees("Stamps 1")
   expect player.sees("#1 ↑ to d5 in 4") and player.sees("#3 ↑ to d6 in 4")
 }
@@ -82,7 +83,7 @@ test "a seventh ordinary letter isn't mailed, held for later, numbered or replay
 
 test "a full postbag doesn't refuse an express letter" {
   var player = Player.in_game()
-  player.press("adadad{each(" w", "W", "\x1b[1;2A")}")
+  player.press("adadad{each(" w", "W", shift_up)}")
   expect player.sees("#7 ↑ ▣ to e5 in 1") and player.sees("Stamps 1")
   expect player.sees("In the post 6/6")
   player.wait(1)

@@ -1,11 +1,9 @@
 // Being asked whether to quit, as the player meets it.
 import random
+import ./keyboard { escape, home, right }
 import ./player { Player }
 
 const question = "Quit? Press Y or N."
-const escape = "\x1b"
-const home = "\x1b[H"
-const right = "\x1b[C"
 
 test "an arrow whose bytes come apart only asks whether to quit" {
   var player = Player.in_game()

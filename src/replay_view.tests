@@ -1,3 +1,4 @@
+import ./keyboard { down, end, home, left, right, shift_l, up }
 import ./player { Player }
 
 // The rook announces e7-e4 at tick 12, for tick 19.
@@ -11,9 +12,9 @@ fn watching_replay(keys: Str, at_tick: Int) -> Player {
 
 // Goes through the orders from the start, and expects each one's caption.
 fn expect_captions(edit player: Player, captions: [Str]) {
-  player.press("\x1b[H")
+  player.press(home)
   for index, expected in captions {
-    player.press("\x1b[B")
+    player.press(down)
     expect player.sees("> #{index + 1} ") and player.sees(expected)
   }
 }
@@ -31,7 +32,7 @@ test "the replay starts by itself, and shows an order beside its danger" {
 
 test "a letter that the king didn't live to read is shown too" {
   var player = watching_replay("s", at_tick: 17)
-  player.press("\x1b[B")
+  player.press(down)
   expect player.sees("> #1 ↓ ♜ e7-e4 too late") and player.sees("never arrived")
 }
 
@@ -45,7 +46,7 @@ test "an order that walks him under a blow is shown beside it" {
     "It led him into the rook's h7-e7, due at tick 10: struck him.",
   ])
 
-  player.press("\x1b[F")
+  player.press(end)
   expect player.sees("Tick 10 ")
 }
 
@@ -57,7 +58,7 @@ test "a blow that an order brings on comes before one that he had already escape
     "It led him into the bishop's h6-f4, due at tick 21: struck him.",
   ])
 
-  player.press("\x1b[F")
+  player.press(end)
   expect player.sees("Tick 21 ")
 }
 
@@ -117,7 +118,7 @@ test "a move that's blocked, or whose piece is taken, isn't called dodged" {
 
 test "the replay lingers on an order, and hurries through the ticks" {
   var player = watching_replay("s", at_tick: 13)
-  player.press("\x1b[B ")
+  player.press("{down} ")
   for (delay, tick) in [(700ms, 13), (100ms, 14), (200ms, 15)] {
     player.session.advance(delay)
     player.render()
@@ -137,7 +138,7 @@ test "the list scrolls to every order" {
   orders = copy replay.journal.orders
   expect orders.size >= 40
   for index, order in orders.first_items(40) {
-    player.press("\x1b[B")
+    player.press(down)
     stamp = if order.letter.service is :express { " ▣" } else { "" }
     danger = order.danger.map(look.move_text) else "no threat"
     expect player.sees("> #{index + 1} {look.arrow(order.letter.direction)}{stamp} {danger}")
@@ -147,13 +148,7 @@ test "the list scrolls to every order" {
 test "the replay can be paused, stepped and wound to either end" {
   var player = watching_replay("", at_tick: 0)
   expect player.sees("You never wrote.")
-  for (keys, tick) in [
-    (" ", 0),
-    ("\x1b[C", 1),
-    ("\x1b[F\x1b[C", 19),
-    ("\x1b[D", 18),
-    ("\x1b[H", 0),
-  ] {
+  for (keys, tick) in [(" ", 0), (right, 1), ("{end}{right}", 19), (left, 18), (home, 0)] {
     player.press(keys)
     player.wait(2)
     expect player.sees("Tick {tick} ")
@@ -195,7 +190,7 @@ test "L goes to his last chance, pauses, and lists the ways out" {
   player.play(script)
   player.wait_for("takes the king on {fall}.")
   player.wait_for("Replay")
-  player.press(each("l", "L", "\x1b[Fl", "ll", "\x1b[108;2u"))
+  player.press(each("l", "L", "{end}l", "ll", shift_l))
   player.wait(4)
   expect player.sees("His last chance was at tick {tick}. Ways out: {ways}. Space play")
   expect player.sees("Tick {tick} ") and player.replay().game.post.mailed_count == orders
@@ -203,7 +198,7 @@ test "L goes to his last chance, pauses, and lists the ways out" {
 
 test "the usual caption is back once the replay moves, even if it then returns" {
   var player = watching_replay("", at_tick: 0)
-  player.press("l{each("\x1b[D", "\x1b[C\x1b[D", "\x1b[D\x1b[C", "\x1b[A", "\x1b[H")}")
+  player.press("l{each(left, "{right}{left}", "{left}{right}", up, home)}")
   expect player.sees("The king waits for his first letter.") and not player.sees("Ways out")
 }
 
@@ -261,9 +256,9 @@ test "a way out 21 ticks before the fall isn't, so L pauses where it is and says
   expect position > 0 and player.replay().position() == position
 
   // A key that moves nothing leaves the words.
-  player.press("\x1b[Fl\x1b[C\x1b[F\x1b[B")
+  player.press("{end}l{right}{end}{down}")
   expect player.sees(no_chance)
-  player.press("\x1b[D")
+  player.press(left)
   expect not player.sees(no_chance)
 
   // The way out is at tick 340, before that tick's order.

@@ -1,10 +1,8 @@
 // Skipping the wait, as the player meets it.
 import random
+import ./keyboard { home, right }
 import ./notation { at }
 import ./player { Player }
-
-const home = "\x1b[H"
-const right = "\x1b[C"
 
 fn Player.expect_next_tick_in(edit self, time: Duration) {
   now = @game().now()

@@ -1,4 +1,5 @@
 import ./adviser { advise }
+import ./keyboard { down, end, escape, left, right, up }
 import ./player { Player }
 
 test "the title screen fits the smallest terminal, and waits for Enter" {
@@ -153,7 +154,7 @@ test "a stamp shows under an enemy, in play and in the replay, and comes with hi
   expect player.sees("The king captures a bishop!") and player.sees("Stamps 3")
 
   player.wait_for("Replay")
-  player.press("\x1b[B")
+  player.press(down)
   expect player.sees("Tick 4 ") and player.sees(both)
 }
 
@@ -209,8 +210,22 @@ test "the replay starts three seconds after the fall" {
 type Input = key(u8) | wait(u8) | resize(u8, u8)
 
 const some_keys = [
-  "w", "A", "c", "X", " ", "p", "\r", "\x1b[A", "\x1b[B", "\x1b[C", "\x1b[D", "\x1b[F", "l", "t",
-  "b", "n",
+  "w",
+  "A",
+  "c",
+  "X",
+  " ",
+  "p",
+  "\r",
+  up,
+  down,
+  right,
+  left,
+  end,
+  "l",
+  "t",
+  "b",
+  "n",
 ]
 
 test "whatever is pressed, at whatever size, Esc and Y quit" (inputs: [Input; 12], is_over: Bool) {
@@ -224,7 +239,7 @@ test "whatever is pressed, at whatever size, Esc and Y quit" (inputs: [Input; 12
     }
   }
 
-  player.press("\x1b")
+  player.press(escape)
   expect not player.session.has_quit()
   player.press("y")
   expect player.session.has_quit()
