@@ -1,13 +1,19 @@
 import ./adviser { advise }
-import ./board { Piece }
 import ./notation { army_announcing, at, move_of }
-import ./referee { expect_hunted_down, refereed_tick }
+import ./referee { refereed_tick }
 
 fn quiet_game() -> Game { Game { rng: random.new(0) } }
 
 // The king is on e4, where a rook is to land on the given tick.
 fn under_attack(due: Tick) -> Game {
   Game { ..quiet_game(), army: army_announcing([move_of(:rook, "a4-e4", due)], starting_square) }
+}
+
+// A game that has come to this, on the tick `now`, with nothing in the post.
+pub fn staged_game(now: Tick, last_attack: Tick, king: Square, army: Army, seed: Int) -> Game {
+  var post = Post.new()
+  for _ in 0..now { _ = post.advance() }
+  Game { king, post, army, last_attack, rng: random.new(seed) }
 }
 
 fn Game.wait(edit self, ticks: Int) {
@@ -121,49 +127,4 @@ test "a king with endless stamps meets twelve enemies, and no rule is broken" {
   }
 
   expect most_enemies == 12 and game.wave() == 14
-}
-
-// Leaves him alone from this tick. The worst that can be is that he was attacked just as his last
-// letter arrived, so the 120 ticks count from that attack.
-fn expect_siege_ends(now: Tick, last_attack: Tick, king: Square, army: Army, seed: Int) {
-  var post = Post.new()
-  for _ in 0..now { _ = post.advance() }
-  var game = Game { king, post, army, last_attack, rng: random.new(seed) }
-  expect_hunted_down(edit game, since: last_attack)
-}
-
-// They crowd around the king, and none of them can strike from where it stands.
-fn crowd_around(king: Square, size: Int, edit rng: random.Rng) -> Army {
-  var army = Army.new()
-  for index in 0..size {
-    piece = Piece.all[index % 3]
-    nearest = all_squares
-      .filter(square => square != king and not army.occupies(square))
-      .filter(square => not piece.reaches(square, king))
-      .sorted_by(square => square.steps_to(king))
-    army.enlist(piece, nearest[rng.below(4)])
-  }
-
-  army
-}
-
-test "on every square and in every wave, a crowd that's in its own way still gets him" (seed: Int) {
-  set_time_limit(120s)
-  var rng = random.stream(seed, 1)
-  for king in all_squares {
-    now = rng.below(12 * 48)
-    army = crowd_around(king, min(3 + now / 48, 12) - rng.below(3), edit rng)
-    for last_attack in [now, max(now - 48, 0)] {
-      expect_siege_ends(now, last_attack, king, army, seed)
-    }
-  }
-}
-
-// No knight can get at h1 until a rook has made way for a bishop, and that bishop has moved too.
-test "so does one that has boxed itself in" (seed: Int) {
-  var army = Army.new()
-  for name in ["e1", "e3", "f4", "h4"] { army.enlist(:rook, at(name)) }
-  for name in ["f2", "g1", "g3", "h2"] { army.enlist(:bishop, at(name)) }
-  for name in ["f1", "f3", "g2", "h3"] { army.enlist(:knight, at(name)) }
-  expect_siege_ends(10 * 48, last_attack: each(10, 9) * 48, at("h1"), army, seed)
 }

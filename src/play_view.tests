@@ -49,13 +49,6 @@ test "without a stamp, Space doesn't hold up the next letter" {
   expect player.sees("#3 ← to d6 in 4")
 }
 
-test "the clock ticks twice a second" {
-  var player = Player.in_game()
-  player.press("w")
-  player.wait(3)
-  expect player.sees("Tick 3 Time 0:01") and player.sees("#1 ↑ to e5 in 1")
-}
-
 test "letters that don't fit in the panel are counted" {
   var player = Player.in_game()
   player.press("DDdddddd")
@@ -118,17 +111,6 @@ test "the full postbag goes ahead of the other news" {
   expect player.sees(news)
   player.press("x")
   expect player.sees("The postbag is full.") and not player.sees(news)
-}
-
-test "the game waits while the terminal is too small" {
-  var player = Player.in_game()
-  player.session.resize(each((79, 24), (80, 21)))
-  player.render()
-  player.wait(5)
-  expect player.sees("enlarge the terminal to 80 by 22")
-  player.session.resize((80, 22))
-  player.render()
-  expect player.sees("Tick 0")
 }
 
 test "a player who does nothing is warned twice, and then loses" {

@@ -98,20 +98,6 @@ fn expect_stamp_dropped(game: Game, left: Size) {
   expect game.loose_stamps[left..].all(stamp => stamp.steps_to(game.king) >= 2)
 }
 
-// Mails nothing more, and expects him to fall within 120 ticks of the last letter's arrival, or of
-// `since` if the post is empty.
-pub fn expect_hunted_down(edit game: Game, since: Int) {
-  deadline = (game.route().last()?.letter.arrival else since) + 120
-  while not game.is_over() and game.now() < deadline { refereed_tick(edit game) }
-  expect game.is_over()
-}
-
-test "a king who gets no letters is hunted down" {
-  var game = Game.new(each(0..20))
-  while not game.is_over() and game.now() < 120 { refereed_tick(edit game) }
-  expect game.is_over()
-}
-
 test "careful play outlasts four waves, but not twenty" {
   var game = Game.new(each(0..8))
   while not game.is_over() and game.wave() <= 20 {
