@@ -1,5 +1,6 @@
 // When time passes, and what stops it, as the player meets it.
 import ./player { Player }
+import ./scenes { Scene }
 
 test "the clock ticks twice a second" {
   var player = Player.in_game()
@@ -122,31 +123,17 @@ test "whatever interrupts it, the game ticks once for each half second of play" 
 test "whatever is pressed while the terminal is too small, only P's pause has any effect" (
   choices: [u8; 6],
 ) {
-  (script, is_running) = each(
-    ("", false),                      // the title
-    ("\r..", true),                   // a game
-    ("\r..p", false),                 // a paused one
-    ("\r{".".repeat(20)}", false),    // just after the fall
-    ("\r{".".repeat(26)}", false),    // its replay
-    ("\r{".".repeat(26)}lt", false),  // a practice game whose clock waits
-    ("\r{".".repeat(26)}ltD", true),  // one that's running
-  )
+  scene = each(Scene.all)
   keys = choices.map(choice => ["p", "P", "w", "A", " ", "n", "t", "\r"][choice % 8]).join("")
-  var player = Player.at_title((80, 22)), untouched = Player.at_title((80, 22))
-  player.play(script)
-  untouched.play(script)
-  if is_running and keys.lower_ascii().contains("p") { untouched.press("p") }
+  var player = scene.player(), untouched = scene.player()
+  if scene.activity is :running and keys.lower_ascii().contains("p") { untouched.press("p") }
   for (size, pressed) in [((40, 10), keys), ((80, 22), "")] {
     player.resize(size)
     untouched.resize(size)
     player.press(pressed)
   }
 
-  for _ in 0..8 {
-    expect player.screen == untouched.screen
-    player.wait(1)
-    untouched.wait(1)
-  }
+  player.expect_in_step_with(edit untouched)
 }
 
 test "the replay starts three seconds after the fall" {

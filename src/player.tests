@@ -88,3 +88,12 @@ pub fn Player.wait_for(edit self, text: Str) {
 
   expect @sees(text)
 }
+
+// Expects both to see the same, now and for the next few ticks.
+pub fn Player.expect_in_step_with(edit self, edit other: Player) {
+  for _ in 0..8 {
+    expect @screen == other.screen
+    @wait(1)
+    other.wait(1)
+  }
+}

@@ -3,6 +3,7 @@ import random
 import ./keyboard { down, end, home }
 import ./notation { at }
 import ./player { Player }
+import ./scenes { Scene }
 
 const waiting = "The clock waits for your first letter, or for P."
 
@@ -198,24 +199,11 @@ test "a replay that was playing is paused when B returns to it, where it was las
   expect player.sees("Replay, paused") and player.sees("Tick 3 ")
 }
 
-test "L, T and B do nothing elsewhere" {
-  (script, keys) = each(
-    ("", "lLtTbB"),                                 // the title
-    ("\r..", "lLtTbB"),                             // a real game
-    ("\r{".".repeat(20)}", "lLtTbB"),               // just after its fall
-    ("\r{".".repeat(26)}", "bB"),                   // its replay
-    ("\r{".".repeat(26)}lt", "lLtT"),               // a practice game
-    ("\r{".".repeat(26)}ltp.", "lLtT"),             // just after its fall
-    ("\r{".".repeat(26)}ltp........\r", "lLtTbB"),  // the next real game
-  )
-  var player = Player.at_title((80, 22)), untouched = Player.at_title((80, 22))
-  player.play("{script}{keys}")
-  untouched.play(script)
-  for _ in 0..3 {
-    expect player.screen == untouched.screen
-    player.wait(1)
-    untouched.wait(1)
-  }
+test "L and T do nothing outside a replay, and B does nothing outside practice" {
+  scene = each(Scene.all)
+  replay_keys = if scene.activity is :replaying { "" } else { "lLtT" }
+  practice_keys = if scene.is_practice { "" } else { "bB" }
+  scene.expect_ignores(replay_keys + practice_keys)
 }
 
 test "no practice changes the real game's replay, the best time or the next seed" (seed: Int) {

@@ -2,6 +2,7 @@
 import random
 import ./keyboard { escape, home, right }
 import ./player { Player }
+import ./scenes { Scene }
 
 const question = "Quit? Press Y or N."
 
@@ -39,34 +40,16 @@ test "Enter and a second Esc leave the question, and N returns to the same repla
   expect player.screen == before and player.sees("Replay, paused") and player.sees("Tick 3 ")
 }
 
-// Where the question can come up. The rook takes an idle king at tick 19.
-const situations: List<Text> = [
-  "",                             // a game
-  " .p",                          // a paused one, with a stamp readied
-  ".".repeat(17),                 // just before the fall
-  ".".repeat(20),                 // just after it
-  "..www{".".repeat(14)}",        // a replay that's playing
-  "{".".repeat(26)}l",            // one that shows his last chance
-  "{".".repeat(26)}lt",           // a practice game whose clock waits
-  "{".".repeat(26)}ltD",          // one that's running
-  "{".".repeat(26)}ltp........",  // its replay
-]
-
+const scenes_that_ask = Scene.all.filter(scene => scene is not :title)
 const other_keys = ["w", "A", " ", "p", "l", "t", "b", "\r", home, right, escape]
-
-fn Player.in_situation(script: Str) -> Player {
-  var player = Player.at_title((80, 22))
-  player.play("\r{script}")
-  player
-}
 
 test "wherever I'm asked, and whatever I press meanwhile, N leaves it as if I never was" (
   seed: Int,
 ) {
   set_time_limit(120s)
   var rng = random.stream(seed, 1)
-  for script in situations {
-    var asked = Player.in_situation(script), unasked = Player.in_situation(script)
+  for scene in scenes_that_ask {
+    var asked = scene.player(), unasked = scene.player()
     for _ in 0..8 {
       asked.press(escape)
       before = asked.screen
@@ -91,7 +74,7 @@ test "wherever I'm asked, and whatever I press meanwhile, N leaves it as if I ne
 }
 
 test "wherever I'm asked, and at any size, just Y quits" {
-  var player = Player.in_situation(situations[each(0..situations.size)])
+  var player = each(scenes_that_ask).player()
   player.resize(each((80, 22), (40, 10)))
   player.press("yY")
   player.press(escape)

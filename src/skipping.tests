@@ -3,6 +3,7 @@ import random
 import ./keyboard { home, right }
 import ./notation { at }
 import ./player { Player }
+import ./scenes { Scene }
 
 fn Player.expect_next_tick_in(edit self, time: Duration) {
   now = @game().now()
@@ -149,22 +150,8 @@ test "N works in practice, once the clock has started" {
   expect player.sees("Tick 8 ") and player.sees("PRACTICE")
 }
 
-test "N does nothing elsewhere" {
-  script = each(
-    "",                        // the title
-    "\r{".".repeat(20)}",      // just after the fall
-    "\r{".".repeat(26)}",      // a replay that's playing
-    "\r{".".repeat(26)}l",     // one that shows his last chance
-    "\r{".".repeat(26)}ltp.",  // just after the fall in practice
-  )
-  var player = Player.at_title((80, 22)), untouched = Player.at_title((80, 22))
-  player.play("{script}nN")
-  untouched.play(script)
-  for _ in 0..6 {
-    expect player.screen == untouched.screen
-    player.wait(1)
-    untouched.wait(1)
-  }
+test "N does nothing unless a game is running" {
+  each(Scene.all.filter(scene => scene.activity is not :running)).expect_ignores("nN")
 }
 
 test "a capture or a stamp doesn't cut a skip short" {
