@@ -20,6 +20,10 @@ pub fn advise(game: Game) -> (Direction, Service)? {
   best
 }
 
+pub fn mail_advice(edit game: Game) {
+  if advise(game) is some((direction, service)) { _ = game.mail(direction, service) }
+}
+
 // Safety comes first, then saving stamps, and then getting near a loose one.
 fn prospects(game: Game) -> (Int, Int, Int) {
   horizon = game.now() + 100

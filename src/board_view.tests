@@ -1,8 +1,9 @@
 import random
-import ./adviser { advise }
+import ./adviser { mail_advice }
 import ./board { Direction }
 import ./notation { at }
-import ./post { PostbagFull, Service }
+import ./post { PostbagFull }
+import ./random_letters { random_letter }
 
 fn drawing(game: Game, scale: Scale) -> List<List<Char>> {
   var frame = Frame.new((scale.board_columns(), scale.board_rows()))
@@ -69,7 +70,7 @@ test "a square that's visited twice shows the sooner visit" {
 test "through a whole game, each piece and stamp is drawn on its square, and on no other" {
   var game = Game.new(1)
   while not game.is_over() {
-    if advise(game) is some((direction, service)) { _ = game.mail(direction, service) }
+    mail_advice(edit game)
     lines = drawing(game, :small)
     for square in all_squares {
       text = marks(lines, square)
@@ -90,7 +91,7 @@ test "through a whole game, nothing hides a blow's countdown or a step of the ro
   scale = each(Scale.all)
   var game = Game.new(1)
   while not game.is_over() {
-    if advise(game) is some((direction, service)) { _ = game.mail(direction, service) }
+    mail_advice(edit game)
     lines = drawing(game, scale)
     for move in game.army.coming_moves() {
       expect marks(lines, move.to, scale).ends_with("×{move.due - game.now()}")
@@ -113,8 +114,8 @@ test "whatever the route, its end is marked on its last square, and on no other"
   var game = Game.new(seed), rng = random.stream(seed, 1)
   while not game.is_over() and game.now() < 48 {
     for _ in 0..rng.below(3) {
-      service: Service = if game.stamps > 0 and rng.chance(0.1) { :express } else { :ordinary }
-      _ = game.mail(Direction.all[rng.below(8)], service) catch PostbagFull(_) { continue }
+      (direction, service) = random_letter(edit rng, may_be_express: game.stamps > 0)
+      _ = game.mail(direction, service) catch PostbagFull(_) { continue }
     }
 
     lines = drawing(game, scale)

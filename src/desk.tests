@@ -1,13 +1,11 @@
 import random { Rng }
 import ./journal { Order }
+import ./random_letters { random_burst }
 import ./referee { refereed_tick }
 
 // Mails a few random letters, some of which may be refused, and lets a tick pass.
 fn play_a_tick(edit desk: Desk, edit rng: Rng) {
-  for _ in 0..[0, 0, 0, 1, 2, 7][rng.below(6)] {
-    desk.mail(Direction.all[rng.below(8)], if rng.chance(0.1) { :express } else { :ordinary })
-  }
-
+  for (direction, service) in random_burst(edit rng) { desk.mail(direction, service) }
   if desk.is_waiting { desk.toggle_pause() }
   var refereed = copy desk.game()
   refereed_tick(edit refereed)

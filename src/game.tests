@@ -1,4 +1,4 @@
-import ./adviser { advise }
+import ./adviser { mail_advice }
 import ./notation { army_announcing, at, move_of }
 import ./referee { refereed_tick }
 
@@ -121,7 +121,7 @@ test "an enemy aims at where the letters in the post will have put the king" {
 test "a king with endless stamps meets twelve enemies, and no rule is broken" {
   var game = Game { ..Game.new(each(0..3)), stamps: 10_000 }, most_enemies = 0
   while not game.is_over() and game.wave() <= 13 {
-    if advise(game) is some((direction, service)) { _ = game.mail(direction, service) }
+    mail_advice(edit game)
     refereed_tick(edit game)
     most_enemies = max(most_enemies, game.army.enemies.size)
   }

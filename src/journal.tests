@@ -1,6 +1,7 @@
 import random
 import ./notation { at, move_of }
 import ./post { PostbagFull }
+import ./random_letters { random_letter }
 
 const rook_blow = move_of(:rook, "e7-e4", 19)
 
@@ -85,8 +86,8 @@ fn for_each_random_order(seed: Int, check: fn(Order, Game, Game)) {
   while not journal.game.is_over() {
     for _ in 0..rng.below(3) {
       before = copy journal.game
-      service: Service = if before.stamps > 0 and rng.chance(0.1) { :express } else { :ordinary }
-      journal.mail(Direction.all[rng.below(8)], service) catch PostbagFull(_) { continue }
+      (direction, service) = random_letter(edit rng, may_be_express: before.stamps > 0)
+      journal.mail(direction, service) catch PostbagFull(_) { continue }
       check(journal.orders[journal.orders.size - 1], before, journal.game)
     }
 

@@ -191,12 +191,7 @@ test "whatever has been pressed, a letter that the screen urges can be sent in t
 test "on the smallest screen, the move that ends a long game was marked HITS HIM" {
   var player = Player.at_title((80, 22), seed: each(0..3)), previous = ""
   player.press("\r")
-  while not player.game().is_over() {
-    player.take_advice()
-    previous = player.screen
-    player.wait(1)
-  }
-
+  player.follow_advice(after_advice: (edit advised) => { previous = advised.screen })
   expect player.game().wave() > 4
   expect player.game().fatal_move is some(move)
     and previous.contains("{move.from}-{move.to}  HITS HIM in 1")
@@ -204,11 +199,7 @@ test "on the smallest screen, the move that ends a long game was marked HITS HIM
 
 test "a blow is listed when more moves are announced than the panel can hold" {
   var player = Player.in_game()
-  for _ in 0..242 {
-    player.take_advice()
-    player.wait(1)
-  }
-
+  player.follow_advice(until: 242)
   expect player.sees("will catch him") and player.sees(" more ")
   expect player.sees("HITS HIM in 3")
 }
@@ -259,6 +250,16 @@ fn expect_full_warning(player: Player) {
   }
 }
 
+// Space readies a stamp and then puts it back, or else is told that there's none.
+fn expect_warning_despite_space(edit player: Player) {
+  if player.game().next_blow() is none { return }
+
+  for keys in ["", " ", " "] {
+    player.press(keys)
+    expect_full_warning(player)
+  }
+}
+
 test "every blow is warned of on every tick, whatever else there is to show" (
   seed: Int,
   is_large: Bool,
@@ -266,17 +267,8 @@ test "every blow is warned of on every tick, whatever else there is to show" (
   set_time_limit(120s)
   var player = Player.at_title(if is_large { (96, 30) } else { (80, 22) }, seed)
   player.press("\r")
-  while not player.game().is_over() {
-    if player.game().next_blow() is not none {
-      // Space readies a stamp and then puts it back, or else is told that there's none.
-      for keys in ["", " ", " "] {
-        player.press(keys)
-        expect_full_warning(player)
-      }
-    }
-
-    player.take_advice()
-    expect_full_warning(player)
-    player.wait(1)
-  }
+  player.follow_advice(
+    before_advice: expect_warning_despite_space,
+    after_advice: (edit advised) => expect_full_warning(advised),
+  )
 }

@@ -70,8 +70,26 @@ pub fn Player.resize(edit self, size: (Int, Int)) {
   @render()
 }
 
+// Plays as the adviser says, until this tick or else until the king falls. On each tick, the hooks
+// run just before and just after the adviser's turn.
+pub fn Player.follow_advice(
+  edit self,
+  until: Int = Int.max_value(),
+  before_advice: fn(edit Player) = do_nothing,
+  after_advice: fn(edit Player) = do_nothing,
+) {
+  while not @game().is_over() and @game().now() < until {
+    before_advice(edit self)
+    @take_advice()
+    after_advice(edit self)
+    @wait(1)
+  }
+}
+
+pub fn do_nothing(edit _player: Player) {}
+
 // Presses the key for the adviser's letter, if he has one.
-pub fn Player.take_advice(edit self) {
+fn Player.take_advice(edit self) {
   (direction, service) = advise(@game()) else return
   pad = if service is :express { "WEDCXZAQ" } else { "wedcxzaq" }
   @press("{Char(pad[Int(direction)])}")

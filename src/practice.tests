@@ -140,11 +140,7 @@ test "L and T work in a practice game's replay, and go by its own fall" {
 test "the header of a long practice game fits the smallest screen" {
   var player = Player.at_title((80, 22))
   player.press("\r")
-  while not player.game().is_over() {
-    player.take_advice()
-    player.wait(1)
-  }
-
+  player.follow_advice()
   player.wait_for("Replay")
   player.press("lt")
   expect player.sees("THE KING BY POST PRACTICE Wave") and not player.sees("…")

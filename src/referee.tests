@@ -1,10 +1,11 @@
 // Plays whole games, and judges each tick by rules that are written without the game's own code.
 import random
-import ./adviser { advise }
+import ./adviser { mail_advice }
 import ./army { Move }
 import ./board { Direction, Square }
 import ./game { Game, NoStamps }
 import ./post { PostbagFull, Service }
+import ./random_letters { random_letter }
 
 fn is_chess_move(move: Move, friends: [Square], king: Square) -> Bool {
   (across, up) = (move.to.file - move.from.file, move.to.rank - move.from.rank)
@@ -101,7 +102,7 @@ fn expect_stamp_dropped(game: Game, left: Size) {
 test "careful play outlasts four waves, but not twenty" {
   var game = Game.new(each(0..8))
   while not game.is_over() and game.wave() <= 20 {
-    if advise(game) is some((direction, service)) { _ = game.mail(direction, service) }
+    mail_advice(edit game)
     refereed_tick(edit game)
   }
 
@@ -112,8 +113,8 @@ test "a flood of random letters breaks no rule" (seed: Int) {
   var game = Game.new(seed), rng = random.stream(seed, 1)
   while not game.is_over() {
     for _ in 0..rng.below(4) {
-      service: Service = if rng.chance(0.1) { :express } else { :ordinary }
-      refereed_mail(edit game, Direction.all[rng.below(8)], service)
+      (direction, service) = random_letter(edit rng)
+      refereed_mail(edit game, direction, service)
     }
 
     refereed_tick(edit game)

@@ -2,6 +2,7 @@ import random
 import ./adviser { advise }
 import ./board { Direction }
 import ./post { PostbagFull, Service }
+import ./random_letters { random_burst, random_letter }
 
 // Plays a careful game with some stray letters. Returns its journal, and the game at each step.
 // A letter that's refused isn't a step.
@@ -10,7 +11,8 @@ fn played(seed: Int) -> (Journal, List<Game>) {
   var states: List<Game> = [journal.game]
   while not journal.game.is_over() {
     if rng.chance(0.2) {
-      journal.mail(Direction.all[rng.below(8)], :ordinary) catch PostbagFull(_) { continue }
+      (direction, service) = random_letter(edit rng, may_be_express: false)
+      journal.mail(direction, service) catch PostbagFull(_) { continue }
     } else if advise(journal.game) is some((direction, service)) {
       journal.mail(direction, service)
     } else {
@@ -136,9 +138,8 @@ fn expect_right_verdict(journal: Journal) {
 test "the last chance of a game of random letters is the plain version's" (seed: Int) {
   var journal = Journal.new(seed), rng = random.stream(seed, 1)
   while not journal.game.is_over() {
-    for _ in 0..[0, 0, 0, 1, 2, 7][rng.below(6)] {
-      service: Service = if rng.chance(0.1) { :express } else { :ordinary }
-      journal.mail(Direction.all[rng.below(8)], service) catch _ { continue }
+    for (direction, service) in random_burst(edit rng) {
+      journal.mail(direction, service) catch _ { continue }
     }
 
     journal.tick()

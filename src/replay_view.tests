@@ -128,11 +128,7 @@ test "the replay lingers on an order, and hurries through the ticks" {
 
 test "the list scrolls to every order" {
   var player = Player.in_game()
-  while not player.game().is_over() {
-    player.take_advice()
-    player.wait(1)
-  }
-
+  player.follow_advice()
   player.wait_for("Replay")
   :replaying(replay) = player.app.screen else panic("the replay is on the screen")
   orders = copy replay.journal.orders
@@ -226,11 +222,7 @@ test "the longest list of ways out fits the smallest screen" {
 fn after_long_game(seed: Int, advised_ticks: Int, script: Str) -> Player {
   var player = Player.at_title((80, 22), seed)
   player.press("\r")
-  for _ in 0..advised_ticks {
-    player.take_advice()
-    player.wait(1)
-  }
-
+  player.follow_advice(until: advised_ticks)
   player.play(script)
   expect player.game().is_over()
   player.wait_for("Replay")

@@ -163,11 +163,7 @@ test "a capture or a stamp doesn't cut a skip short" {
 
 test "a recruit or a new wave doesn't cut a skip short" {
   var player = Player.in_game()
-  while player.game().now() < 47 {
-    player.take_advice()
-    player.wait(1)
-  }
-
+  player.follow_advice(until: 47)
   expect player.game().army.enemies.size == 3
   player.press("adn")
   expect player.sees("Wave 2 Tick 51 ")
