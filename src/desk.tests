@@ -76,7 +76,7 @@ test "the news of the time comes back, but no readied stamp and no refusal" {
 
 fn has_mark(game: Game) -> Bool { game.army.coming_moves().any(move => game.is_blow(move)) }
 
-// The ticket's rule for a skip, a tick at a time.
+// A plain version of a skip: eight ticks, unless a move is marked or the last letter arrives first.
 fn wait_as_long_as_a_skip(edit desk: Desk) {
   had_letters = not desk.game().route().is_empty()
   for _ in 0..8 {

@@ -5,7 +5,7 @@ import ./random_letters { random_letter }
 
 const rook_blow = move_of(:rook, "e7-e4", 19)
 
-// In this game, the king on e4 is first threatened on tick 12, by `rook_blow`.
+// In this game, the king on e4 is first threatened on tick 10, by `rook_blow`.
 fn idle_until(tick: Tick) -> Journal {
   var journal = Journal.new(1)
   journal.wait_until(tick)

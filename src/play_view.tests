@@ -120,9 +120,9 @@ test "a player who does nothing is warned twice, and then loses" {
   player.wait_for("The rook takes the king on e4. He survived for 0:09.")
 }
 
-// The rook announces e7-e4 at tick 12, for tick 19.
+// The rook announces e7-e4 at tick 10, for tick 19.
 test "a blow is marked on every tick until it lands, with advice that's just enough to dodge it" {
-  now = each(12..19)
+  now = each(10..19)
   var player = Player.in_game()
   player.wait(now)
   (advice, key) = if now <= 15 {

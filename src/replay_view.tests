@@ -1,7 +1,7 @@
 import ./keyboard { down, end, home, left, right, shift_l, up }
 import ./player { Player }
 
-// The rook announces e7-e4 at tick 12, for tick 19.
+// The rook announces e7-e4 at tick 10, for tick 19.
 fn watching_replay(keys: Str, at_tick: Int) -> Player {
   var player = Player.in_game()
   player.wait(at_tick)
