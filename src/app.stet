@@ -70,7 +70,7 @@ pub fn App.take_over(edit self) {
     } else {
       @screen is :playing(desk)
         and identical(desk.journal.game, shown.game)
-        and desk.is_waiting
+        and desk.clock is :waiting
         and @real_replay is some(real)
         and (old @is_practice() or real.is_paused_copy_of(shown))
     }

@@ -11,13 +11,16 @@ const max_skip_ticks = 8
 
 pub type Remark = no_stamps | stamp_collected | captured(Piece) | new_wave
 
+pub type ClockState =
+  | running
+  | paused   // until P, and nothing can be mailed meanwhile
+  | waiting  // in a game that was just taken over, until a letter or P
+
 pub type Desk {
   pub readonly journal: Journal,
   // The next letter goes by express. This is for terminals that don't report Shift with an arrow.
   pub readonly is_stamp_ready: Bool = false,
-  pub readonly is_paused: Bool = false,
-  // The clock of a game that was taken over waits for a letter, or for P.
-  pub readonly is_waiting: Bool = false,
+  pub readonly clock: ClockState = :running,
   pub metronome: Metronome = Metronome.new(),
   last_remark: (Remark, Tick)? = none,
 }
@@ -25,9 +28,7 @@ pub type Desk {
   claim if @is_stamp_ready { @journal.game.stamps > 0 }
   claim every method except [mail, tick, skip] { identical(@journal, old @journal) }
   claim every method except [mail, toggle_stamp] { @is_stamp_ready == old @is_stamp_ready }
-  claim every method except [toggle_pause] { @is_paused == old @is_paused }
-  claim every method except [mail, toggle_pause] { @is_waiting == old @is_waiting }
-  claim not (@is_paused and @is_waiting)
+  claim every method except [mail, toggle_pause] { @clock == old @clock }
 
 pub fn Desk.new(seed: Int) -> Desk { Desk { journal: Journal.new(seed) } }
 
@@ -36,12 +37,12 @@ pub fn Desk.new(seed: Int) -> Desk { Desk { journal: Journal.new(seed) } }
 pub fn Desk.taking_over(replay: Replay) -> Desk {
   claim identical(result.journal.game, replay.game) and result.journal.seed == replay.journal.seed
   claim identical(result.journal.history, replay.journal.history[..replay.position() + 1])
-  claim result.is_waiting and not result.is_stamp_ready
+  claim result.clock is :waiting and not result.is_stamp_ready
 
   var desk = Desk.new(replay.journal.seed)
   for steps in 0..replay.position() {
     invariant identical(desk.journal.history, replay.journal.history[..steps + 1])
-    invariant not desk.is_stamp_ready and not desk.is_paused and not desk.is_waiting
+    invariant not desk.is_stamp_ready and desk.clock is :running
 
     next = replay.journal.orders.get(desk.journal.orders.size)
     if next is some(order) and order.mailed_at == desk.game().now() {
@@ -51,11 +52,14 @@ pub fn Desk.taking_over(replay: Replay) -> Desk {
     }
   }
 
-  desk.is_waiting = true
+  desk.clock = :waiting
   desk
 }
 
 pub fn Desk.game(self) -> read Game { @journal.game }
+
+// Whether the game is ready for its next tick.
+pub fn Desk.is_running(self) -> Bool { @clock is :running and not @game().is_over() }
 
 pub spec fn Desk.has_stood_still_since(self, earlier: Desk) -> Bool {
   identical(self, Desk { ..earlier, metronome: @metronome })
@@ -66,11 +70,14 @@ pub fn Desk.remark(self) -> Remark? {
   if @game().now() - made_at < remark_ticks { remark } else { none }
 }
 
-// If the clock is waiting, this starts it instead.
+// Pauses a clock that's running, and starts one that's paused or waiting.
 pub fn Desk.toggle_pause(edit self) {
-  claim @is_paused == not (old @is_paused or old @is_waiting) and not @is_waiting
+  claim (@clock is :paused) == (old @clock is :running) and @clock is not :waiting
 
-  if @is_waiting { @is_waiting = false } else { @is_paused = not @is_paused }
+  @clock = match @clock {
+    :running => :paused
+    :paused | :waiting => :running
+  }
 }
 
 pub fn Desk.toggle_stamp(edit self) {
@@ -81,7 +88,7 @@ pub fn Desk.toggle_stamp(edit self) {
 }
 
 pub fn Desk.mail(edit self, direction: Direction, service: Service) {
-  proved require not @is_paused
+  proved require @clock is not :paused
 
   // The letter is mailed unless the game refuses it, which leaves the game and its record alone.
   spec asked = if old @is_stamp_ready { Service.express } else { service }
@@ -100,7 +107,7 @@ pub fn Desk.mail(edit self, direction: Direction, service: Service) {
   }
 
   claim not @is_stamp_ready
-  claim @is_waiting == (old @is_waiting and (old @journal.game).refuses(asked))
+  claim @clock == if (old @journal.game).refuses(asked) { old @clock } else { :running }
 
   @journal.mail(direction, if @is_stamp_ready { :express } else { service }) catch refusal {
     match refusal {
@@ -110,11 +117,11 @@ pub fn Desk.mail(edit self, direction: Direction, service: Service) {
   }
 
   @is_stamp_ready = false
-  @is_waiting = false
+  @clock = :running
 }
 
 pub fn Desk.tick(edit self) {
-  proved require not @is_paused and not @is_waiting
+  proved require @clock is :running
 
   claim @game().now() == old @game().now() + 1 and @journal.orders.size == old @journal.orders.size
 
@@ -129,7 +136,7 @@ pub fn Desk.tick(edit self) {
 // is reached. If one is marked already, this does nothing.
 pub fn Desk.skip(edit self) {
   require not @game().is_over()
-  proved require not @is_paused and not @is_waiting
+  proved require @clock is :running
 
   spec start = old @journal.game.now()
   spec letters = old @journal.game.post.in_transit
@@ -182,7 +189,7 @@ spec fn after_waiting(desk: Desk, ticks: Int) -> Desk {
 
 // This is for claims, which can't call a method that edits.
 fn after_one_tick(take desk: Desk) -> Desk {
-  if not desk.is_paused and not desk.is_waiting and not desk.game().is_over() { desk.tick() }
+  if desk.is_running() { desk.tick() }
   desk
 }
 

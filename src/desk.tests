@@ -6,7 +6,7 @@ import ./referee { refereed_tick }
 // Mails a few random letters, some of which may be refused, and lets a tick pass.
 fn play_a_tick(edit desk: Desk, edit rng: Rng) {
   for (direction, service) in random_burst(edit rng) { desk.mail(direction, service) }
-  if desk.is_waiting { desk.toggle_pause() }
+  if desk.clock is :waiting { desk.toggle_pause() }
   var refereed = copy desk.game()
   refereed_tick(edit refereed)
   desk.tick()
@@ -25,7 +25,7 @@ fn random_replay(seed: Int, edit rng: Rng) -> Replay {
 
 // Mails each of these orders on its tick, and goes on until the king falls.
 fn repeat_orders(edit desk: Desk, orders: [Order]) {
-  if desk.is_waiting { desk.toggle_pause() }
+  if desk.clock is :waiting { desk.toggle_pause() }
   for order in orders {
     while desk.game().now() < order.mailed_at { desk.tick() }
     desk.mail(order.letter.direction, order.letter.service)

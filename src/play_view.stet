@@ -31,7 +31,7 @@ pub fn show(edit desk: Desk, scale: Scale, is_practice: Bool, is_asking: Bool, b
   })
 
   if is_asking { layout.quit_question() } else { status_line(desk) }
-  if desk.is_waiting {
+  if desk.clock is :waiting {
     ui.label("The clock waits for your first letter, or for P.", style: look.royal)
   } else if best_time is some(ticks) {
     ui.label("Your best time is {layout.clock_text(ticks)}.", style: look.muted)
@@ -43,21 +43,21 @@ pub fn show(edit desk: Desk, scale: Scale, is_practice: Bool, is_asking: Bool, b
 // Takes the place of `show` while the terminal is too small.
 pub fn wait_unseen(edit desk: Desk, is_asking: Bool) {
   // No key sets a game going that the player can't see.
-  claim if old desk.is_paused { desk.is_paused }
-  claim desk.is_waiting == old desk.is_waiting and identical(desk.journal, old desk.journal)
+  claim if old desk.clock is :paused { desk.clock is :paused }
+  claim (desk.clock is :waiting) == (old desk.clock is :waiting)
+    and identical(desk.journal, old desk.journal)
 
   desk.metronome.stop(ui.elapsed())
-  is_running = not (desk.is_paused or desk.is_waiting or desk.game().is_over())
-  if is_running and not is_asking and keys.is_letter_pressed('P') { desk.toggle_pause() }
+  if desk.is_running() and not is_asking and keys.is_letter_pressed('P') { desk.toggle_pause() }
 }
 
 fn handle_events(edit desk: Desk) {
   if keys.is_letter_pressed('P') { desk.toggle_pause() }
-  if desk.is_paused { return desk.metronome.stop(ui.elapsed()) }
+  if desk.clock is :paused { return desk.metronome.stop(ui.elapsed()) }
 
   ui.intercept_keys(event => mail_for_key(edit desk, event))
   if ui.is_pressed(:char(' ')) { desk.toggle_stamp() }
-  if desk.is_waiting { return }
+  if not desk.is_running() { return }
 
   if keys.is_letter_pressed('N') { desk.skip() }
   if timers.is_beat_due(edit desk.metronome) { desk.tick() }
@@ -65,7 +65,7 @@ fn handle_events(edit desk: Desk) {
 
 // Returns false if this isn't a direction key.
 fn mail_for_key(edit desk: Desk, event: Event) -> Bool {
-  proved require not desk.is_paused
+  proved require desk.clock is not :paused
 
   claim result == (keys.order_for(event) is not none)
   claim Desk.mail.calls.size == if result { 1 } else { 0 }
@@ -118,7 +118,7 @@ fn listing(title: Str, count: Size, item: fn(Size)) {
 fn status_line(desk: Desk) {
   if desk.game().fatal_move is some(move) { return layout.epitaph(move) }
 
-  if desk.is_paused {
+  if desk.clock is :paused {
     return ui.label("Paused. Press P to go on.", style: look.royal)
   }
 
