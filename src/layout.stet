@@ -19,10 +19,8 @@ fn page_size(scale: Scale) -> (Size, Size) {
   (scale.board_columns() + 1 + sidebar_columns, scale.board_rows() + text_rows)
 }
 
-// Centers a page at the largest scale that fits. If none does, it returns false. `content` isn't
-// run then, and so its timers stop: nobody loses a game that they can't see.
-pub fn page(is_asking: Bool, content: fn(Scale)) -> Bool {
-  var fits = true
+// Centers a page at the largest scale that fits. `content` gets that scale, or none if none does.
+pub fn page(content: fn(Scale?)) {
   ui.with_size((columns, rows) => {
     for scale in reverse Scale.all {
       (width, height) = page_size(scale)
@@ -35,14 +33,13 @@ pub fn page(is_asking: Bool, content: fn(Scale)) -> Bool {
       }
     }
 
-    fits = false
-    if is_asking { return quit_question() }
-
-    (width, height) = page_size(:small)
-    ui.text("Paused. Please enlarge the terminal to {width} by {height}.")
+    content(none)
   })
+}
 
-  fits
+pub fn request_for_room() {
+  (width, height) = page_size(:small)
+  ui.text("Paused. Please enlarge the terminal to {width} by {height}.")
 }
 
 pub fn around_board(game: Game, scale: Scale, spotlight: Move?, sidebar: fn()) {
@@ -67,8 +64,6 @@ pub fn header(game: Game, is_practice: Bool, subtitle: Str) {
 
   ui.label("  {subtitle}", style: look.muted)
 }
-
-pub fn quit_question() { ui.text("Quit? Press Y or N.", style: look.royal) }
 
 pub fn epitaph(fatal: Move) {
   ui.label(

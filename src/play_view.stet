@@ -1,36 +1,28 @@
-// The screen and the keys while a game is being played.
+// Draws a game that's being played.
 import extra/term_ui as ui
-import extra/tui { Event }
 import ./army { Move }
 import ./board_view { Scale }
 import ./desk { Desk }
 import ./game { Game }
-import ./keys
 import ./layout
 import ./look
 import ./post { Tick, postbag_size }
-import ./timers
 
 const stamp_ready_text = "The next letter goes by express."
 const no_stamps_text = "You have no stamps, so nothing goes by express."
 const postbag_full_text = "The postbag is full."
 
-pub fn show(edit desk: Desk, scale: Scale, is_practice: Bool, is_asking: Bool, best_time: Tick?) {
-  if is_asking {
-    desk.metronome.stop(ui.elapsed())
-  } else if not desk.game().is_over() {
-    handle_events(edit desk)
-  }
-
+pub fn board_and_panels(game: Game, scale: Scale, is_practice: Bool) {
   // The footer has no room for this key.
   back = if is_practice { "B back to the real game's replay" } else { "" }
-  layout.header(desk.game(), is_practice, subtitle: back)
-  layout.around_board(desk.game(), scale, spotlight: desk.game().fatal_move, () => {
-    letters_panel(desk.game())
-    moves_panel(desk.game())
+  layout.header(game, is_practice, subtitle: back)
+  layout.around_board(game, scale, spotlight: game.fatal_move, () => {
+    letters_panel(game)
+    moves_panel(game)
   })
+}
 
-  if is_asking { layout.quit_question() } else { status_line(desk) }
+pub fn footer(desk: Desk, best_time: Tick?) {
   if desk.clock is :waiting {
     ui.label("The clock waits for your first letter, or for P.", style: look.royal)
   } else if best_time is some(ticks) {
@@ -38,42 +30,6 @@ pub fn show(edit desk: Desk, scale: Scale, is_practice: Bool, is_asking: Bool, b
   }
 
   layout.footer("Arrows/QWE A D ZXC mail · Shift or Space express · N skip · P pause · Esc quit")
-}
-
-// Takes the place of `show` while the terminal is too small.
-pub fn wait_unseen(edit desk: Desk, is_asking: Bool) {
-  // No key sets a game going that the player can't see.
-  claim if old desk.clock is :paused { desk.clock is :paused }
-  claim (desk.clock is :waiting) == (old desk.clock is :waiting)
-    and identical(desk.journal, old desk.journal)
-
-  desk.metronome.stop(ui.elapsed())
-  if desk.is_running() and not is_asking and keys.is_letter_pressed('P') { desk.toggle_pause() }
-}
-
-fn handle_events(edit desk: Desk) {
-  if keys.is_letter_pressed('P') { desk.toggle_pause() }
-  if desk.clock is :paused { return desk.metronome.stop(ui.elapsed()) }
-
-  ui.intercept_keys(event => mail_for_key(edit desk, event))
-  if ui.is_pressed(:char(' ')) { desk.toggle_stamp() }
-  if not desk.is_running() { return }
-
-  if keys.is_letter_pressed('N') { desk.skip() }
-  if timers.is_beat_due(edit desk.metronome) { desk.tick() }
-}
-
-// Returns false if this isn't a direction key.
-fn mail_for_key(edit desk: Desk, event: Event) -> Bool {
-  proved require desk.clock is not :paused
-
-  claim result == (keys.order_for(event) is not none)
-  claim Desk.mail.calls.size == if result { 1 } else { 0 }
-  claim before Desk.mail(_, way, post) { keys.order_for(event) == some((way, post)) }
-
-  (direction, service) = keys.order_for(event) else return false
-  desk.mail(direction, service)
-  true
 }
 
 fn letters_panel(game: Game) {
@@ -115,7 +71,7 @@ fn listing(title: Str, count: Size, item: fn(Size)) {
   })))
 }
 
-fn status_line(desk: Desk) {
+pub fn status_line(desk: Desk) {
   if desk.game().fatal_move is some(move) { return layout.epitaph(move) }
 
   if desk.clock is :paused {

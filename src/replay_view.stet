@@ -1,20 +1,14 @@
-// The screen and the keys of the replay, which shows each order beside its danger.
+// Draws the replay, which shows each order beside its danger.
 import extra/term_ui as ui
 import extra/tui { Style }
 import ./board { Direction }
 import ./board_view { Scale }
 import ./journal { Order, Outcome }
-import ./keys
 import ./layout
 import ./look
 import ./post { Service, Tick }
 import ./replay { Replay, Verdict, hindsight_ticks }
 import ./rescue { Choice }
-import ./timers
-
-// The replay hurries through the ticks, and lingers on each order.
-const time_per_tick = 200ms
-const time_per_order = 800ms
 
 table outcome_text(outcome: Outcome) -> Str {
   :open           => "game ended"
@@ -31,13 +25,7 @@ table outcome_style(outcome: Outcome) -> Style {
   :too_late or :struck                   => look.danger
 }
 
-pub fn show(edit replay: Replay, scale: Scale, is_practice: Bool, is_asking: Bool) {
-  if not is_asking { handle_keys(edit replay) }
-  delay = if replay.is_at_order() { time_per_order } else { time_per_tick }
-  if replay.is_playing and timers.after("step {replay.position()}", delay, is_held: is_asking) {
-    replay.advance()
-  }
-
+pub fn board_and_panels(replay: Replay, scale: Scale, is_practice: Bool) {
   danger = replay.current_order()?.danger
   pending = replay.game.army.coming_moves().first_where(move => danger == some(move))
   layout.header(replay.game, is_practice, subtitle: "Seed {replay.journal.seed}")
@@ -48,21 +36,11 @@ pub fn show(edit replay: Replay, scale: Scale, is_practice: Bool, is_asking: Boo
     back = if is_practice { " · B back" } else { "" }
     ui.label(" L last chance · T take over{back}", style: look.muted)
   })
-
-  if is_asking { layout.quit_question() } else { caption(replay) }
-  toggle = if replay.is_playing { "pause" } else { "play" }
-  layout.footer("Space {toggle} · ←→ step · ↑↓ order · Home/End · Enter new game · Esc quit")
 }
 
-fn handle_keys(edit replay: Replay) {
-  if ui.is_pressed(:char(' ')) { replay.toggle_playing() }
-  if ui.is_pressed(:left) { replay.step_back() }
-  if ui.is_pressed(:right) { replay.step_forward() }
-  if ui.is_pressed(:up) { replay.to_previous_order() }
-  if ui.is_pressed(:down) { replay.to_next_order() }
-  if ui.is_pressed(:home) { replay.seek(0) }
-  if ui.is_pressed(:end) { replay.seek(replay.length()) }
-  if keys.is_letter_pressed('L') { replay.to_last_chance() }
+pub fn footer(replay: Replay) {
+  toggle = if replay.is_playing { "pause" } else { "play" }
+  layout.footer("Space {toggle} · ←→ step · ↑↓ order · Home/End · Enter new game · Esc quit")
 }
 
 fn orders_panel(replay: Replay) {
@@ -90,7 +68,7 @@ fn order_rows(orders: [Order], current: Size, rows: Size) {
   }
 }
 
-fn caption(replay: Replay) {
+pub fn caption(replay: Replay) {
   if replay.verdict is some(verdict) { return verdict_caption(verdict, replay.game.now()) }
   if replay.game.fatal_move is some(move) { return layout.epitaph(move) }
   order = replay.current_order() else return ui.label("The king waits for his first letter.")

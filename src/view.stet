@@ -1,16 +1,13 @@
-// Chooses what the terminal shows, and moves from one screen to the next.
+// Lets the controls act, and then draws whichever screen the app is on.
 import extra/term_ui as ui
 import ./app { App }
 import ./board_view { Scale }
-import ./keys
+import ./controls
 import ./layout
+import ./look
 import ./play_view
 import ./replay_view
-import ./timers
 import ./title_view
-
-// This also swallows the last frantic keys, which would otherwise steer the replay.
-const mourning_time = 3s
 
 pub fn show(edit app: App) {
   // Being asked whether to quit changes nothing, whatever is pressed and however long it takes.
@@ -18,44 +15,32 @@ pub fn show(edit app: App) {
     app.has_stood_still_since(old app)
   }
 
-  handle_keys_at_any_size(edit app)
-  is_asking = app.is_asking_to_quit
-  fits = layout.page(is_asking, scale => show_screen(edit app, scale))
-  if not fits and edit app.screen is :playing(desk) { play_view.wait_unseen(edit desk, is_asking) }
+  layout.page(fitting_scale => {
+    controls.update(edit app, is_visible: fitting_scale is not none)
+    match fitting_scale {
+      some(scale) => draw(app, scale)
+      none => question_or(app, layout.request_for_room)
+    }
+  })
 }
 
-fn handle_keys_at_any_size(edit app: App) {
-  if app.is_asking_to_quit {
-    if keys.is_letter_pressed('Y') { ui.quit() }
-    if keys.is_letter_pressed('N') { app.is_asking_to_quit = false }
-    return
-  }
-
-  if app.is_practice() and keys.is_letter_pressed('B') { app.end_practice() }
-
-  // It asks first, since on a slow connection an arrow key's first byte is read as Esc.
-  if ui.is_pressed(:escape) {
-    if app.screen is :title { ui.quit() } else { app.is_asking_to_quit = true }
-  }
-}
-
-fn show_screen(edit app: App, scale: Scale) {
-  claim if old app.is_asking_to_quit { app.has_stood_still_since(old app) }
-
-  is_asking = app.is_asking_to_quit
-  if app.has_king_just_fallen() and timers.after("mourning", mourning_time, is_held: is_asking) {
-    app.start_replay()
-  }
-
-  if not is_asking {
-    if app.screen is not :playing(_) and ui.is_pressed(:enter) { app.start_game() }
-    if app.screen is :replaying(_) and keys.is_letter_pressed('T') { app.take_over() }
-  }
-
-  is_practice = app.is_practice()
-  match edit app.screen {
+fn draw(app: App, scale: Scale) {
+  match app.screen {
     :title => title_view.show()
-    :playing(desk) => play_view.show(edit desk, scale, is_practice, is_asking, app.best_time)
-    :replaying(replay) => replay_view.show(edit replay, scale, is_practice, is_asking)
+    :playing(desk) => {
+      play_view.board_and_panels(desk.game(), scale, app.is_practice())
+      question_or(app, () => play_view.status_line(desk))
+      play_view.footer(desk, app.best_time)
+    }
+    :replaying(replay) => {
+      replay_view.board_and_panels(replay, scale, app.is_practice())
+      question_or(app, () => replay_view.caption(replay))
+      replay_view.footer(replay)
+    }
   }
+}
+
+// The question whether to quit takes the place of a screen's usual message.
+fn question_or(app: App, message: fn()) {
+  if app.is_asking_to_quit { ui.text("Quit? Press Y or N.", style: look.royal) } else { message() }
 }
