@@ -1,6 +1,7 @@
-// Says when the next tick is due, counting only the time that's spent in play. `now` is how long
-// the program has been running.
-import bytes { Bytes }
+// Counts down to a beat, leaving out the time for which it's stopped. A game's metronome beats once
+// for each tick. timers.stet uses just the first beat of others, for a replay's step and for the
+// wait after the fall. `now` is how long the program has been running.
+import bytes
 
 pub const tick_time = 500ms
 
@@ -8,8 +9,6 @@ pub type Metronome {
   pub readonly since: Duration? = none,  // its latest start or beat, or none while it's stopped
   pub readonly wait: Duration,           // from then, or from its next start, to the next beat
 }
-
-pub Metronome is Bytes  // for a timer that a view keeps between its passes
 
 pub fn Metronome.new(first_wait: Duration = tick_time) -> Metronome {
   Metronome { wait: first_wait }
@@ -35,4 +34,15 @@ pub fn Metronome.beat(edit self, now: Duration) {
 fn Metronome.time_left(self, now: Duration) -> Duration {
   since = @since else return @wait
   since + @wait - now
+}
+
+// term_ui keeps a timer as bytes between the passes of a view. These two write it as a pair, since
+// `Metronome is Bytes` would make it a saved type, to be recorded in saved/, and nothing is saved.
+pub fn encode_to(metronome: Metronome, edit to: List<u8>) {
+  bytes.encode_to((metronome.since, metronome.wait), edit to)
+}
+
+pub fn try_decode(encoded: [u8]) -> Metronome? {
+  (since, wait) = try bytes.try_decode<(Duration?, Duration)>(encoded)
+  Metronome { since, wait }
 }
