@@ -44,11 +44,9 @@ pub fn Desk.taking_over(replay: Replay) -> Desk {
     invariant identical(desk.journal.history, replay.journal.history[..steps + 1])
     invariant not desk.is_stamp_ready and desk.clock is :running
 
-    next = replay.journal.orders.get(desk.journal.orders.size)
-    if next is some(order) and order.mailed_at == desk.game().now() {
-      desk.mail(order.letter.direction, order.letter.service)
-    } else {
-      desk.tick()
+    match replay.journal.step_after(desk.game()) {
+      :mail(letter) => desk.mail(letter.direction, letter.service)
+      :tick => desk.tick()
     }
   }
 

@@ -260,6 +260,19 @@ pub fn Game.tick(edit self) {
   proof staging_keeps_the_march(unmoved, marched, self)
 }
 
+// These two are for claims, which can't call a method that edits.
+pub fn after_mailing(take game: Game, direction: Direction, service: Service) -> Game? {
+  if game.is_over() { return none }
+  _ = game.mail(direction, service) catch _ { return none }
+  game
+}
+
+pub fn after_tick(take game: Game) -> Game? {
+  if game.is_over() { return none }
+  game.tick()
+  game
+}
+
 spec fn Game.bears_out(self, blow: Move) -> Bool {
   if blow.due == @now() { @fatal_move == some(blow) } else { @warns_of(blow) }
 }

@@ -1,7 +1,7 @@
 // A game and its record: every order, the danger that it answered, and what came of it.
 import ./army { Enemy, Move, is_announced }
 import ./board { Direction, Square }
-import ./game { Game, attacker_is_taken_on_its_square }
+import ./game { Game, after_mailing, after_tick, attacker_is_taken_on_its_square }
 import ./post { Letter, Service, Tick }
 import ./route { plot, visits, walk }
 
@@ -16,6 +16,9 @@ pub data Order {
   outcome: Outcome,
   reached: Square? = none,  // where it took the king, once it has arrived
 }
+
+// The record is retraced a step at a time.
+pub type Step = mail(Letter) | tick
 
 pub type Journal {
   pub readonly seed: Int,
@@ -75,24 +78,20 @@ pub spec fn leads_to(before: Game, after: Game, orders: [Order]) -> Bool {
   }
 }
 
-// These two are for claims, which can't call a method that edits.
-pub fn after_mailing(take game: Game, direction: Direction, service: Service) -> Game? {
-  if game.is_over() { return none }
-  _ = game.mail(direction, service) catch _ { return none }
-  game
-}
-
-pub fn after_tick(take game: Game) -> Game? {
-  if game.is_over() { return none }
-  game.tick()
-  game
-}
-
 pub fn Journal.new(seed: Int) -> Journal {
   claim result.seed == seed and identical(result.history, [Game.new(seed)])
 
   game = Game.new(seed)
   Journal { seed, opening: game, game, history: proof_only([game]) }
+}
+
+// What happened next, after the game stood as it does in `past`, which is before the record's end.
+pub fn Journal.step_after(self, past: Game) -> Step {
+  if @orders.get(past.post.mailed_count) is some(next) and next.mailed_at == past.now() {
+    :mail(next.letter)
+  } else {
+    :tick
+  }
 }
 
 pub fn Journal.mail(edit self, direction: Direction, service: Service) {

@@ -70,13 +70,14 @@ pub fn Replay.is_at_order(self) -> Bool {
 pub fn Replay.advance(edit self) {
   claim @position() == min(old @position() + 1, @length())
 
-  if @position() < @length() { @verdict = none }
-  if @next_order() is some(next) and next.mailed_at == @game.now() {
-    _ = @game.mail(next.letter.direction, next.letter.service) catch _ {
-      panic("the same letter was accepted in the game")
+  if @position() < @length() {
+    @verdict = none
+    match @journal.step_after(@game) {
+      :mail(letter) => _ = @game.mail(letter.direction, letter.service) catch _ {
+        panic("the same letter was accepted in the game")
+      }
+      :tick => @game.tick()
     }
-  } else if @position() < @length() {
-    @game.tick()
   }
 
   if @position() == @length() { @is_playing = false }

@@ -1,8 +1,7 @@
 // What would have saved the king. Each choice is tried on a copy of the game, so the enemies answer
 // it just as they really would have.
 import ./board { Direction }
-import ./game { Game }
-import ./journal { after_mailing, after_tick }
+import ./game { Game, after_mailing, after_tick }
 import ./post { Service, Tick }
 
 pub type Choice = mail_nothing | mail(Direction, Service)
