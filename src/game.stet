@@ -12,7 +12,7 @@ import ./route {
   Waypoint, destination, forecast, forecast_is_visited, forecast_survives_delivery, is_route, plot,
   steps_on_by, steps_survive_delivery, visits, walk,
 }
-import ./tactics { Wave }
+import ./tactics { Situation, Wave }
 
 const starting_square = Square { file: 4, rank: 3 }
 const starting_stamps = 2
@@ -390,8 +390,9 @@ fn Game.announce_moves(edit self) {
 
     due = @now() + tactics.notice(enemy.piece, @wave())
     target = @king_at(due)
-    plan = tactics.choose_plan(@army, @now(), @last_attack, @king, target)
-    if tactics.choose_move(@army, enemy, due, @king, target, plan, edit @rng) is some(move) {
+    situation = Situation { army: @army, now: @now(), king: @king, target }
+    plan = situation.choose_plan(@last_attack)
+    if situation.choose_move(enemy, due, plan, edit @rng) is some(move) {
       @army.announce(index, move, @king)
       if move.to == target { @last_attack = @now() }
     }

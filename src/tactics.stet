@@ -37,15 +37,24 @@ pub fn choose_recruit(army: Army, now: Tick, king: Square, edit rng: Rng) -> Ene
     return none
   }
 
+  coming_moves = army.coming_moves()
   entrances = all_squares.filter(square => {
     square.is_on_edge()
       and square.steps_to(king) >= 3
       and not army.occupies(square)
-      and not is_spoken_for(army, square)
+      and not coming_moves.any(move => is_on_path(square, move))
   })
 
   scarcest = Piece.all.min_by(piece => army.enemies.count(enemy => enemy.piece == piece))
   Enemy { piece: try scarcest, square: try rng.choice(entrances) }
+}
+
+// What the general goes by when he chooses one enemy's move.
+pub data Situation {
+  army: read Army,
+  now: Tick,
+  king: Square,    // where he stands
+  target: Square,  // where he's expected to be when the move is due
 }
 
 pub type Plan =
@@ -54,24 +63,61 @@ pub type Plan =
   | make_room         // nobody can get through to him, so everyone falls back
 
 // Closing in isn't enough, since enemies that can't strike may end up walling the king in.
-// `last_attack` is when a move was last aimed at him, and `target` is where he's expected.
-pub fn choose_plan(army: Army, now: Tick, last_attack: Tick, king: Square, target: Square) -> Plan {
-  if now - last_attack <= patience { return :close_in }
+// `last_attack` is when a move was last aimed at him.
+pub fn Situation.choose_plan(self, last_attack: Tick) -> Plan {
+  if @now - last_attack <= patience { return :close_in }
 
   // Nobody spoils the quickest way, so planning afresh for each move never puts the blow off.
-  ways = army.enemies.filter_map(enemy => shortest_way(army, enemy, now, king, target))
+  ways = @army.enemies.filter_map(enemy => @shortest_way(enemy))
   quickest = ways.min_by(way => way.arrival) else return :make_room
   :hunt(quickest.moves)
+}
+
+// Returns the legal move that best serves the plan. No two enemies aim at one square, so once the
+// target is taken, the rest cover his ways out.
+pub fn Situation.choose_move(self, enemy: Enemy, due: Tick, plan: Plan, edit rng: Rng) -> Move? {
+  claim if result is some(move) {
+    move == enemy.move_to(move.to, due)
+      and is_legal(move, @army.enemies, @king)
+      and fits_in(move, @army.enemies)
+  }
+
+  var squares = all_squares.filter(to => {
+    @is_open(enemy.move_to(to, due)) and plan.allows(enemy.move_to(to, due))
+  })
+
+  rng.shuffle(edit squares)  // This settles ties at random.
+  best = match plan {
+    :close_in | :hunt(_) => squares.min_by(to => squared_distance(to, @target))
+    :make_room => squares.max_by(to => squared_distance(to, @target))
+  }
+
+  enemy.move_to(try best, due)
+}
+
+// Whether the move is legal, and won't be spoiled by a friend or by a king on the target.
+fn Situation.is_open(self, move: Move) -> Bool {
+  @army.allows(move, @king)
+    and not @target.is_between(move.from, move.to)
+    and keeps_out_of_the_way(move, @army.coming_moves())
+}
+
+// In a hunt, the hunter has to make its next move, and the others have to leave its way clear.
+fn Plan.allows(self, move: Move) -> Bool {
+  :hunt(moves) = self else return true
+  if moves.first() is some(next) and next.from == move.from { return move.to == next.to }
+
+  keeps_out_of_the_way(move, moves)
 }
 
 // Moves that an enemy has yet to announce, and where and when they leave it.
 type Way { moves: List<Move>, end: Square, arrival: Tick }
 
-// The fewest moves that take this enemy to `target`, around its friends and their announced moves.
-fn shortest_way(army: Army, enemy: Enemy, now: Tick, king: Square, target: Square) -> Way? {
+// The fewest moves that take this enemy to the target, around its friends and their coming moves.
+fn Situation.shortest_way(self, enemy: Enemy) -> Way? {
   end = enemy.announced?.to else enemy.square
-  start = Way { moves: [], end, arrival: enemy.announced?.due else now }
-  if end == target { return start }
+  start = Way { moves: [], end, arrival: enemy.announced?.due else @now }
+  if end == @target { return start }
 
   var ways = Deque<Way>(), reached = Set.of([end])
   ways.push_back(start)
@@ -79,10 +125,10 @@ fn shortest_way(army: Army, enemy: Enemy, now: Tick, king: Square, target: Squar
     due = way.arrival + notice(enemy.piece, wave_at(way.arrival))
     for to in all_squares.filter(square => enemy.piece.reaches(way.end, square)) {
       move = Move { piece: enemy.piece, from: way.end, to, due }
-      if reached.has(to) or not is_open(army, move, king, target) { continue }
+      if reached.has(to) or not @is_open(move) { continue }
 
       longer = Way { moves: way.moves + [move], end: to, arrival: due }
-      if to == target { return longer }
+      if to == @target { return longer }
       reached.add(to)
       ways.push_back(longer)
     }
@@ -91,62 +137,17 @@ fn shortest_way(army: Army, enemy: Enemy, now: Tick, king: Square, target: Squar
   none
 }
 
-// Returns the legal move that best serves the plan. `target` is where the king is expected when
-// it's due. No two enemies aim at one square, so once that's taken, the rest cover his ways out.
-pub fn choose_move(
-  army: Army,
-  enemy: Enemy,
-  due: Tick,
-  king: Square,
-  target: Square,
-  plan: Plan,
-  edit rng: Rng,
-) -> Move? {
-  claim if result is some(move) {
-    move == enemy.move_to(move.to, due)
-      and is_legal(move, army.enemies, king)
-      and fits_in(move, army.enemies)
-  }
-
-  var squares = all_squares.filter(to => {
-    is_open(army, enemy.move_to(to, due), king, target) and plan.allows(enemy.move_to(to, due))
-  })
-
-  rng.shuffle(edit squares)  // This settles ties at random.
-  sign = if plan is :make_room { -1 } else { 1 }
-  enemy.move_to(try squares.min_by(to => sign * squared_distance(to, target)), due)
+// Whether this move lands on the path of none of the others, and none of them lands on its path.
+// Friends keep to this, so that only the king can spoil a move.
+fn keeps_out_of_the_way(move: Move, others: [Move]) -> Bool {
+  others.all(other => not is_on_path(move.to, other) and not is_on_path(other.to, move))
 }
 
-fn Plan.allows(self, move: Move) -> Bool {
-  :hunt(moves) = self else return true
-  if moves.first() is some(next) and next.from == move.from { return move.to == next.to }
-
-  moves.all(planned => not is_on_path(move.to, planned) and not is_on_path(planned.to, move))
-}
-
-// Whether the move is legal, and won't be spoiled by a friend or by a king on `target`.
-fn is_open(army: Army, move: Move, king: Square, target: Square) -> Bool {
-  army.allows(move, king)
-    and not target.is_between(move.from, move.to)
-    and not is_spoken_for(army, move.to)
-    and not crosses_a_landing(army, move.from, move.to)
-}
-
+// The claims judge this by army.stet's `is_in_the_way`, so the two have to stay apart.
 fn is_on_path(square: Square, move: Move) -> Bool {
+  claim result == is_in_the_way(square, move)
+
   square == move.to or square.is_between(move.from, move.to)
-}
-
-// These two keep friends out of each other's way, so that only the king can spoil a move.
-fn is_spoken_for(army: Army, square: Square) -> Bool {
-  claim result == any enemy in army.enemies {
-    enemy.announced is some(move) and is_in_the_way(square, move)
-  }
-
-  army.coming_moves().any(move => is_on_path(square, move))
-}
-
-fn crosses_a_landing(army: Army, from: Square, to: Square) -> Bool {
-  army.coming_moves().any(move => move.to.is_between(from, to))
 }
 
 fn squared_distance(a: Square, b: Square) -> Int {

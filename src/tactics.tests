@@ -11,7 +11,8 @@ fn chosen_square(
 ) -> Square? {
   var rng = random.new(0)
   army.enlist(piece, at(from))
-  choose_move(army, Enemy { piece, square: at(from) }, 9, king, at(target), plan, edit rng)?.to
+  situation = Situation { army, now: 0, king, target: at(target) }
+  situation.choose_move(Enemy { piece, square: at(from) }, 9, plan, edit rng)?.to
 }
 
 test "an enemy strikes where the king is expected" {
@@ -41,10 +42,14 @@ fn army_of(enemies: [(Piece, Str)]) -> Army {
   army
 }
 
+fn plan_against_h1(army: Army, now: Tick, last_attack: Tick) -> Plan {
+  Situation { army, now, king: at("h1"), target: at("h1") }.choose_plan(last_attack)
+}
+
 test "after more than 48 ticks with no attack, the enemy with the quickest way hunts him" {
   army = army_of([(:knight, "a8"), (:bishop, "g1"), (:rook, "a1")])
-  expect choose_plan(army, 58, last_attack: 10, at("h1"), at("h1")) == :close_in
-  expect choose_plan(army, 59, last_attack: 10, at("h1"), at("h1")) == :hunt([
+  expect plan_against_h1(army, now: 58, last_attack: 10) == :close_in
+  expect plan_against_h1(army, now: 59, last_attack: 10) == :hunt([
     move_of(:rook, "a1-a2", 67),
     move_of(:rook, "a2-h2", 75),
     move_of(:rook, "h2-h1", 83),
@@ -60,7 +65,7 @@ test "the hunter follows its way, and the others keep off it" {
 
 test "if nobody can get through to him, they fall back" {
   army = army_of([(:bishop, "g1"), (:bishop, "h2"), (:rook, "g2")])
-  expect choose_plan(army, 49, last_attack: 0, at("h1"), at("h1")) == :make_room
+  expect plan_against_h1(army, now: 49, last_attack: 0) == :make_room
   expect chosen_square(Army.new(), :bishop, "g1", "h1", :make_room) == at("a7")
 }
 
