@@ -1,5 +1,5 @@
 // One game. Only two things change it: the adviser mails a letter, or the clock ticks.
-part proofs/game
+part game_promises, proofs/game
 
 import random
 import ./army {
@@ -68,83 +68,6 @@ pub fn Game.wave(self) -> Wave { tactics.wave_at(@now()) }
 
 pub fn Game.is_over(self) -> Bool { @fatal_move is not none }
 
-// The preview. It's worked out afresh each time, so it can't be stale.
-pub fn Game.route(self) -> List<Waypoint> {
-  claim is_route(result, @king, @post.in_transit)
-
-  plot(@king, @post.in_transit)
-}
-
-// Where the route has the king when the enemies move on this tick.
-pub fn Game.king_at(self, tick: Tick) -> Square {
-  claim result == forecast(@king, @post.in_transit, tick)
-
-  destination(@king, @post.in_transit.filter(letter => letter.arrival <= tick))
-}
-
-// The square that he's on, and then each one on his route.
-pub fn Game.squares_ahead(self) -> List<Square> {
-  claim every square: Square {
-    result.has(square) == visits(@king, @post.in_transit, square)
-  }
-
-  [@king] + @route().map(waypoint => waypoint.square)
-}
-
-// Whether this move would land on the king, if nothing more were mailed.
-pub fn Game.is_blow(self, move: Move) -> Bool {
-  claim result == would_catch(move, @king, @post.in_transit)
-  claim if result { visits(@king, @post.in_transit, move.to) } by {
-    forecast_is_visited(@king, @post.in_transit, move.due)
-  }
-
-  is_attacker_taken = @route().any(waypoint => {
-    waypoint.square == move.from and waypoint.letter.arrival <= move.due
-  })
-
-  @king_at(move.due) == move.to and not is_attacker_taken
-}
-
-spec fn would_catch(move: Move, king: Square, letters: [Letter]) -> Bool {
-  opaque
-  forecast(king, letters, move.due) == move.to
-    and not steps_on_by(king, letters, move.from, move.due)
-}
-
-// Whether this move has been announced, and is one that the screen marks HITS HIM.
-pub spec fn Game.warns_of(self, move: Move) -> Bool {
-  is_announced(move, @army.enemies) and would_catch(move, @king, @post.in_transit)
-}
-
-pub spec fn Game.has_warning(self) -> Bool {
-  any enemy in @army.enemies { enemy.announced is some(move) and @warns_of(move) }
-}
-
-pub fn Game.next_blow(self) -> Move? {
-  // It's the soonest, and an express letter would still be in time for it.
-  claim if result is some(blow) {
-    @warns_of(blow) and @now() + Service.express.delay <= blow.due
-  }
-
-  claim every move: Move {
-    if @warns_of(move) { result is some(blow) and blow.due <= move.due }
-  }
-
-  @army.coming_moves().first_where(move => @is_blow(move))
-}
-
-pub fn Game.can_arrive_by(self, service: Service, tick: Tick) -> Bool {
-  @now() + service.delay <= tick
-}
-
-// An express letter only needs a stamp, and an ordinary one only needs a place in the postbag.
-pub spec fn Game.refuses(self, service: Service) -> Bool {
-  match service {
-    :express => @stamps == 0
-    :ordinary => ordinary_letters(@post.in_transit) == 6
-  }
-}
-
 pub fn Game.mail(edit self, direction: Direction, service: Service) -> Letter {
   require not @is_over()
 
@@ -168,87 +91,20 @@ pub fn Game.mail(edit self, direction: Direction, service: Service) -> Letter {
   @post.mail(direction, service)
 }
 
-// The letters come first, so one that arrives on the same tick as a blow is in time.
+// The king carries out the letters that arrive, and then the enemies make the moves that are due,
+// so a letter that arrives on the same tick as a blow is in time. If he's still alive, the stage is
+// set for the next tick.
 pub fn Game.tick(edit self) {
   require not @is_over()
 
-  // The king takes one step for each letter that's due, in order, and no other.
-  spec arriving = (old @post.in_transit).filter(letter => letter.arrival <= old @post.now + 1)
-  claim @now() == old @now() + 1 and @post.mailed_count == old @post.mailed_count
-  claim @news.delivered == arriving
-  claim @news.delivered + @post.in_transit == old @post.in_transit
-  claim every letter in @news.delivered { letter.arrival == @now() }
-  claim @king == walk(old @king, @news.delivered)
-
-  // He gains just the stamps that he steps on. The others stay, and now and then one is added.
-  spec stamps_left = uncollected(old @loose_stamps, old @king, arriving)
-  claim @stamps == old @stamps + @news.stamps_collected
-  claim @news.stamps_collected == old @loose_stamps.size - stamps_left.size
-  claim has_only_dropped(stamps_left, @loose_stamps, @now())
-
-  // He captures just the enemies that he steps on. The others stay, and only a recruit is added.
-  spec survivors = uncaptured(old @army.enemies, old @king, arriving)
-  claim every enemy: Enemy {
-    @news.captured.has(enemy) == ((old @army.enemies).has(enemy) and not survivors.has(enemy))
-  }
-
-  claim @army.enemies.size == survivors.size + if @news.recruit is none { 0 } else { 1 }
-  claim if @news.recruit is some(recruit) {
-    @army.enemies.last() == recruit and is_fair_recruit(recruit, @king)
-  }
-
-  // A move is made just if it's due and still legal. Until it's due, its announcement stands.
-  claim has_marched(survivors, @army.enemies, @now(), @king)
-  claim lists_moves_made(@news.moves_made, survivors, @army.enemies)
-  claim every index, enemy in survivors {
-    if enemy.announced is some(move) and move.due != @now() { @army.enemies[index] == enemy }
-  }
-
-  // Only the king can spoil a move, by standing in its path.
-  claim every enemy in survivors {
-    if enemy.announced is some(move) and move.due == @now() {
-      @news.moves_made.has(move) == not @king.is_between(move.from, move.to)
-    }
-  }
-
-  // He's where the route said, and the rest of it stands, whatever the enemies did.
-  claim @king == forecast(old @king, old @post.in_transit, @now())
-
-  claim every later: Tick {
-    if later >= @now() {
-      forecast(@king, @post.in_transit, later) == forecast(old @king, old @post.in_transit, later)
-    }
-  } by {
-    forecast_survives_delivery(old @king, @news.delivered, @post.in_transit, later)
-  }
-
-  // He only falls to a move that was announced, for this square and this tick.
-  claim if @fatal_move is some(move) {
-    is_announced(move, old @army.enemies) and move.to == @king and move.due == @now()
-  }
-
-  // He falls just to a move that was marked HITS HIM. No tick adds that mark to a move that's
-  // still to come, or takes it away.
-  claim every move: Move {
-    if is_announced(move, old @army.enemies) { (old self).warns_of(move) == @bears_out(move) }
-  } by {
-    warning_is_borne_out(old self, self, move)
-  }
-
-  // A new announcement leaves at least three ticks, where an express letter takes one.
-  claim every enemy in @army.enemies {
-    (old @army.enemies).has(enemy) or gives_notice(enemy, @now())
-  }
-
-  // It's also legal when it's announced.
-  claim every enemy in @army.enemies {
-    (old @army.enemies).has(enemy) or has_legal_plan(enemy, @army.enemies, @king)
-  }
-
-  // Apart from a recruit, nobody turns up on a square without having announced it for this tick.
-  claim every enemy in @army.enemies {
-    @news.recruit == some(enemy) or is_accounted_for(enemy, old @army.enemies, @now())
-  }
+  // game_promises.stet spells out each of these.
+  claim delivers_letters(old self, self)
+  claim keeps_to_the_route(old self, self) by { route_survives_a_tick(old self, self) }
+  claim collects_stamps(old self, self)
+  claim captures_and_recruits(old self, self)
+  claim makes_announced_moves(old self, self)
+  claim announces_fairly(old self, self)
+  claim bears_out_warnings(old self, self) by { warnings_are_borne_out(old self, self) }
 
   @news = carry_out(@post.advance(), edit @king, edit @army, edit @loose_stamps)
   @stamps += @news.stamps_collected
@@ -260,64 +116,8 @@ pub fn Game.tick(edit self) {
   proof staging_keeps_the_march(unmoved, marched, self)
 }
 
-// These two are for claims, which can't call a method that edits.
-pub fn after_mailing(take game: Game, direction: Direction, service: Service) -> Game? {
-  if game.is_over() { return none }
-  _ = game.mail(direction, service) catch _ { return none }
-  game
-}
-
-pub fn after_tick(take game: Game) -> Game? {
-  if game.is_over() { return none }
-  game.tick()
-  game
-}
-
-spec fn Game.bears_out(self, blow: Move) -> Bool {
-  if blow.due == @now() { @fatal_move == some(blow) } else { @warns_of(blow) }
-}
-
-spec fn uncaptured(enemies: [Enemy], start: Square, letters: [Letter]) -> [Enemy] {
-  opaque
-
-  claim every enemy in result {
-    enemies.has(enemy) and not visits(start, letters, enemy.square)
-  }
-
-  enemies.filter(enemy => not visits(start, letters, enemy.square))
-}
-
-spec fn uncollected(stamps: [Square], start: Square, letters: [Letter]) -> [Square] {
-  stamps.filter(stamp => not visits(start, letters, stamp))
-}
-
-spec fn has_only_dropped(before: [Square], after: [Square], now: Tick) -> Bool {
-  before.is_prefix_of(after) and after.size <= before.size + if now % 16 == 0 { 1 } else { 0 }
-}
-
-spec fn gives_notice(enemy: Enemy, now: Tick) -> Bool {
-  move = enemy.announced else return true
-  move.due >= now + 3
-}
-
-spec fn has_legal_plan(enemy: Enemy, enemies: [Enemy], king: Square) -> Bool {
-  move = enemy.announced else return true
-  is_legal(move, enemies, king)
-}
-
-spec fn is_fair_recruit(recruit: Enemy, king: Square) -> Bool {
-  recruit.announced is none and recruit.square.is_on_edge() and recruit.square.steps_to(king) >= 3
-}
-
-spec fn is_accounted_for(enemy: Enemy, earlier: [Enemy], now: Tick) -> Bool {
-  any before in earlier {
-    before.piece == enemy.piece
-      and (before.square == enemy.square
-        or before.announced == some(before.move_to(enemy.square, now)))
-  }
-}
-
-// This isn't a method, since Game's claims don't hold again until the enemies have moved too.
+// The king takes a step for each letter, capturing and collecting on his way. This isn't a method,
+// since Game's claims don't hold again until the enemies have moved too.
 fn carry_out(
   letters: [Letter],
   edit king: Square,
@@ -358,7 +158,8 @@ fn carry_out(
   news
 }
 
-// A recruit joins last, so it has announced nothing until the next tick.
+// Adds the new announcements, and perhaps a recruit and a stamp. The recruit joins after the others
+// have announced, so it has announced nothing until the next tick.
 fn Game.set_the_stage(edit self) {
   proved require not @is_over()
 
@@ -374,15 +175,12 @@ fn Game.set_the_stage(edit self) {
   @drop_stamp()
 }
 
-spec fn is_staged(before: [Enemy], after: [Enemy], recruit: Enemy?, now: Tick) -> Bool {
-  after.size == before.size + (if recruit is none { 0 } else { 1 })
-    and has_only_announced(before, after[..before.size], now)
-    and if recruit is some(enemy) { after[before.size] == enemy and enemy.announced is none }
-}
-
 // The enemy reads the post, and aims at where the letters mailed so far will have put the king.
 fn Game.announce_moves(edit self) {
   claim has_only_announced(old @army.enemies, @army.enemies, @now())
+  claim every enemy in @army.enemies {
+    (old @army.enemies).has(enemy) or has_legal_plan(enemy, @army.enemies, @king)
+  }
 
   for index in 0..@army.enemies.size {
     enemy = @army.enemies[index]
@@ -396,14 +194,6 @@ fn Game.announce_moves(edit self) {
       @army.announce(index, move, @king)
       if move.to == target { @last_attack = @now() }
     }
-  }
-}
-
-// Nobody has moved, and no standing announcement has been changed.
-spec fn has_only_announced(before: [Enemy], after: [Enemy], now: Tick) -> Bool {
-  after.size == before.size and every index, enemy in after {
-    before[index] == enemy
-      or (before[index] == Enemy { ..enemy, announced: none } and gives_notice(enemy, now))
   }
 }
 
@@ -421,4 +211,71 @@ fn Game.drop_stamp(edit self) {
   })
 
   if @rng.choice(free) is some(square) { @loose_stamps.push(square) }
+}
+
+// The preview. It's worked out afresh each time, so it can't be stale.
+pub fn Game.route(self) -> List<Waypoint> {
+  claim is_route(result, @king, @post.in_transit)
+
+  plot(@king, @post.in_transit)
+}
+
+// Where the route has the king when the enemies move on this tick.
+pub fn Game.king_at(self, tick: Tick) -> Square {
+  claim result == forecast(@king, @post.in_transit, tick)
+
+  destination(@king, @post.in_transit.filter(letter => letter.arrival <= tick))
+}
+
+// The square that he's on, and then each one on his route.
+pub fn Game.squares_ahead(self) -> List<Square> {
+  claim every square: Square {
+    result.has(square) == visits(@king, @post.in_transit, square)
+  }
+
+  [@king] + @route().map(waypoint => waypoint.square)
+}
+
+// Whether this move would land on the king, if nothing more were mailed.
+pub fn Game.is_blow(self, move: Move) -> Bool {
+  claim result == would_catch(move, @king, @post.in_transit)
+  claim if result { visits(@king, @post.in_transit, move.to) } by {
+    forecast_is_visited(@king, @post.in_transit, move.due)
+  }
+
+  is_attacker_taken = @route().any(waypoint => {
+    waypoint.square == move.from and waypoint.letter.arrival <= move.due
+  })
+
+  @king_at(move.due) == move.to and not is_attacker_taken
+}
+
+pub fn Game.next_blow(self) -> Move? {
+  // It's the soonest, and an express letter would still be in time for it.
+  claim if result is some(blow) {
+    @warns_of(blow) and @now() + Service.express.delay <= blow.due
+  }
+
+  claim every move: Move {
+    if @warns_of(move) { result is some(blow) and blow.due <= move.due }
+  }
+
+  @army.coming_moves().first_where(move => @is_blow(move))
+}
+
+pub fn Game.can_arrive_by(self, service: Service, tick: Tick) -> Bool {
+  @now() + service.delay <= tick
+}
+
+// These two are for claims, which can't call a method that edits.
+pub fn after_mailing(take game: Game, direction: Direction, service: Service) -> Game? {
+  if game.is_over() { return none }
+  _ = game.mail(direction, service) catch _ { return none }
+  game
+}
+
+pub fn after_tick(take game: Game) -> Game? {
+  if game.is_over() { return none }
+  game.tick()
+  game
 }

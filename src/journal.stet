@@ -257,6 +257,12 @@ pub fn Journal.tick(edit self) {
     }
   } by {
     attacker_is_taken_on_its_square(old @game.army, start, @game.news, move)
+    prove @game.news.moves_made.has(move)
+      == (move.due == @game.now()
+        and not visits(start, @game.news.delivered, move.from)
+        and not @game.king.is_between(move.from, move.to))
+    prove (@game.fatal_move == some(move))
+      == (@game.news.moves_made.has(move) and move.to == @game.king)
   }
 
   prove every move: Move {

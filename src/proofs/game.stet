@@ -1,6 +1,21 @@
 // The lemmas behind the claims in game.stet.
 part of game
 
+proof fn route_survives_a_tick(before: Game, after: Game) {
+  require delivers_letters(before, after)
+
+  claim keeps_to_the_route(before, after)
+
+  prove every later: Tick {
+    if later >= after.now() {
+      forecast(after.king, after.post.in_transit, later)
+        == forecast(before.king, before.post.in_transit, later)
+    }
+  } by {
+    forecast_survives_delivery(before.king, after.news.delivered, after.post.in_transit, later)
+  }
+}
+
 proof fn one_more_visit(start: Square, letters: [Letter], done: Int) {
   require 0 <= done < letters.size
 
@@ -65,35 +80,27 @@ proof fn staging_keeps_the_march(survivors: Army, marched: [Enemy], game: Game) 
   }
 
   claim every enemy in after { before.has(enemy) or gives_notice(enemy, game.now()) }
-  claim every enemy in after {
-    game.news.recruit == some(enemy) or is_accounted_for(enemy, before, game.now())
-  }
 }
 
 // What a tick does, as far as the warnings depend on it.
 spec fn is_next_tick(before: Game, after: Game) -> Bool {
-  (delivered, now) = (after.news.delivered, after.now())
-  survivors = uncaptured(before.army.enemies, before.king, delivered)
   not before.is_over()
-    and now == before.now() + 1
-    and delivered + after.post.in_transit == before.post.in_transit
-    and (every letter in delivered { letter.arrival == now })
-    and after.king == walk(before.king, delivered)
-    and (every enemy in after.army.enemies {
-      enemy.announced is none or is_accounted_for(enemy, survivors, now)
-    })
-    and (every enemy in survivors {
-      if enemy.announced is some(move) {
-        if move.due == now {
-          move.to != after.king or after.is_over()
-        } else {
-          after.army.enemies.has(enemy)
-        }
-      }
-    })
+    and delivers_letters(before, after)
+    and captures_and_recruits(before, after)
+    and makes_announced_moves(before, after)
     and if after.fatal_move is some(move) {
-      is_announced(move, survivors) and move.to == after.king
+      after.news.moves_made.has(move) and move.to == after.king
     }
+}
+
+proof fn warnings_are_borne_out(before: Game, after: Game) {
+  require is_next_tick(before, after)
+
+  claim every move: Move {
+    if is_announced(move, before.army.enemies) { before.warns_of(move) == after.bears_out(move) }
+  } by {
+    warning_is_borne_out(before, after, move)
+  }
 }
 
 proof fn warning_is_borne_out(before: Game, after: Game, move: Move) {
