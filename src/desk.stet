@@ -1,7 +1,7 @@
 // The adviser's desk: a game in progress, and what the player has been told about it.
 import ./board { Direction, Piece }
 import ./game { Game, NoStamps }
-import ./journal { Journal, has_mailed }
+import ./journal { Journal, has_mailed, leads_to }
 import ./metronome { Metronome }
 import ./post { PostbagFull, Service, Tick }
 import ./replay { Replay }
@@ -44,10 +44,18 @@ pub fn Desk.taking_over(replay: Replay) -> Desk {
     invariant identical(desk.journal.history, replay.journal.history[..steps + 1])
     invariant not desk.is_stamp_ready and desk.clock is :running
 
+    spec history = replay.journal.history
+    prove identical(desk.journal.game, history[steps])
+    prove leads_to(history[steps], history[steps + 1], replay.journal.orders)
+    spec earlier = desk.journal.history
     match replay.journal.step_after(desk.game()) {
       :mail(letter) => desk.mail(letter.direction, letter.service)
       :tick => desk.tick()
     }
+
+    prove identical(desk.journal.game, history[steps + 1])
+    prove identical(desk.journal.history, earlier + [history[steps + 1]])
+    prove identical(history[..steps + 2], history[..steps + 1] + [history[steps + 1]])
   }
 
   desk.clock = :waiting
