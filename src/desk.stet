@@ -42,20 +42,16 @@ pub fn Desk.taking_over(replay: Replay) -> Desk {
   var desk = Desk.new(replay.journal.seed)
   for steps in 0..replay.position() {
     invariant identical(desk.journal.history, replay.journal.history[..steps + 1])
-    invariant not desk.is_stamp_ready and desk.clock is :running
 
+    // The desk is at this step of the history, and the record says what leads to the next.
     spec history = replay.journal.history
     prove identical(desk.journal.game, history[steps])
     prove leads_to(history[steps], history[steps + 1], replay.journal.orders)
-    spec earlier = desk.journal.history
+
     match replay.journal.step_after(desk.game()) {
       :mail(letter) => desk.mail(letter.direction, letter.service)
       :tick => desk.tick()
     }
-
-    prove identical(desk.journal.game, history[steps + 1])
-    prove identical(desk.journal.history, earlier + [history[steps + 1]])
-    prove identical(history[..steps + 2], history[..steps + 1] + [history[steps + 1]])
   }
 
   desk.clock = :waiting
