@@ -21,22 +21,22 @@
 
 ## Other rules
 ### The king and the post
-- The board is 8 by 8, and the king starts on e4 with two stamps. If several letters arrive on one tick, he takes all of those steps on that tick, capturing and collecting along the way.
+- The board is 8 by 8, and the king starts on e4. If several letters arrive on one tick, he takes all of those steps on that tick, capturing and collecting along the way.
 - Check means nothing. He falls only when an enemy lands on him, and he may capture one that's defended. If he stands in a rook's or a bishop's path when its move is due, the move is called off.
 - An order that points off the board is mailed all the same, since an express letter may yet change where it starts from. If it still points off the board when it arrives, it's used up and the king stays put.
 - A stamp is dropped every 16 ticks, at least two steps from the king, unless two already lie on the board. Enemies leave stamps alone.
-- Space readies a stamp, if there is one, until the next letter or a second Space.
+- Space readies a stamp, if there is one, until the next letter or a second Space. It stays readied through a skip or a pause.
 
 ### The enemy
-- A wave lasts 48 ticks. The first has three enemies, and each later one has one more, up to twelve. A missing enemy joins every fourth tick, unannounced.
+- A wave lasts 48 ticks. The first has three enemies, and each later one has one more, up to twelve. A missing enemy joins every fourth tick, unannounced, on the edge and at least three steps from the king.
 - In the first wave, rooks give 9 ticks' notice, bishops 8 and knights 7. Each wave takes a tick off, down to 3. There needn't be a way out, so a king with no stamp may be doomed.
 - An enemy aims at where the letters already mailed will have put the king, or as near to it as it can get. Enemies keep off each other's paths and landing squares.
 - Once more than 48 ticks have gone by without a move being aimed at him, the enemies hunt him until one is. The enemy that can land on him soonest takes that way, even if it leads away from him at first, and the others keep off it. If none can get through, they fall back to make room. Letters don't put a hunt off, and there's none up to tick 48.
 
 ### The clock
 - Keys count in the order that they're pressed, so a letter typed just after N is mailed on the new tick.
-- N only skips while the clock runs and no move is marked. At any other time it isn't held for later, and the clock keeps its pace.
-- P, a terminal that's too small and Esc's question all keep the part of the tick that had gone by, and play resumes with what was left of it, however little. A pause may lose a twentieth of a second at most. The question also keeps that part of a replay's step, or of the three seconds between the fall and the replay.
+- N mails nothing and costs nothing. It only skips while a game's clock runs, in practice too. When it does nothing, it isn't held for later, and the clock keeps its pace.
+- P, a terminal that's too small and Esc's question all keep the part of the tick that had gone by, and play resumes with what was left of it, however little. A pause may lose a twentieth of a second at most. The question also keeps that part of a replay's step, or of the wait between the fall and the replay.
 - A practice game's first tick comes a whole half second after the letter or the P that starts its clock. Space works meanwhile, but neither it nor a refused letter starts the clock.
 
 ### The screen
@@ -53,10 +53,10 @@
 - Esc's question takes the place of a replay's caption, or of the request for a larger terminal. Ctrl-Z suspends the program even while it asks.
 
 ### The replay and practice
-- If an order led him into its danger, the replay's caption begins "It led him into". For any other danger, it begins "Against".
+- If an order's danger would catch him with that order, and wouldn't have without it, the replay's caption begins "It led him into". For any other danger, it begins "Against". The order is "too late" if its danger would catch him before it arrives. Both are judged when it's mailed, so a later letter changes neither, in a real game or in practice.
 - Enter, in any replay, starts a real game with the seed after the last real game's. A practice game's replay shows the seed of the real one. The best time is kept until the program ends, and nothing is saved.
 - A way out is judged as the game would really go on, with nothing mailed after it, and with the moves that weren't announced yet.
-- L's caption lists "mail nothing", "by post" and "by express", with arrows clockwise from ↑, and leaves out an empty group. With no last chance, it says "No one letter could have saved him in his last 20 ticks." Either caption stays until the replay goes to another step, so it outlasts a key that moves nothing, and a practice game that ends with B.
-- After T, the line under the board has the news of that time, but refused letters are forgotten. Later orders are dropped, and the next letter takes the next number. While the clock waits, the line for the best time says "The clock waits for your first letter, or for P."
-- The header says PRACTICE throughout a practice game and its replay. That replay runs from tick 0. A kept order keeps its danger, but its outcome and where it left him are what happened this time. As in a real game, one that was too late stays so, even if a new letter saves him.
+- L's caption lists "mail nothing", "by post" and "by express", with arrows clockwise from ↑, and leaves out an empty group. L always pauses the replay, and with no last chance it stays where it is and says "No one letter could have saved him in his last 20 ticks." Either caption stays until the replay goes to another step, so it outlasts a key that moves nothing, and a practice game that ends with B.
+- After T, the line under the board has the news of that time, but no stamp is readied, and refused letters are forgotten. Later orders are dropped, and the next letter takes the next number. While the clock waits, the line for the best time says "The clock waits for your first letter, or for P."
+- The header says PRACTICE throughout a practice game and its replay. That replay runs from tick 0. A kept order keeps its danger, but its outcome and where it left him are what happened this time.
 - B works throughout a practice game and its replay, even just after the fall or while the terminal is too small. It forgets the practice game. L and T only work in a replay.

@@ -15,6 +15,29 @@ fn Player.type_at(edit self, tick: Int, keys: Str) {
   @press(keys)
 }
 
+// The reader may press X on any tick on which the screen says "Write to him!"
+test "the first game in README.md runs as shown" {
+  reply_tick = each(10..=15)
+  var player = Player.in_game()
+  player.expect_at(9, "His route is clear, for now.")
+  player.expect_at(reply_tick, "The rook will catch him on e4. Write to him!")
+  player.press("x")
+  expect player.sees("#1 ↓ to e3 in 4")
+  player.wait_for(
+    if reply_tick <= 12 {
+      "The bishop takes the king on e3. He survived for 0:10."
+    } else {
+      "The rook takes the king on e3."
+    }
+  )
+
+  player.wait_for("Replay")
+  player.press("{home}{down}")
+  expect player.sees("Against the rook's e7-e4, due at tick 19: dodged.")
+  player.press("l")
+  expect player.sees("Ways out: by express ↑ ↗ → ↘ ↓ ↙ ← ↖.")
+}
+
 fn hiding_on_h1() -> Player {
   var player = Player.at_title((80, 22), seed: 33)
   player.press("\rccc")
