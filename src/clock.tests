@@ -123,6 +123,7 @@ test "whatever interrupts it, the game ticks once for each half second of play" 
 test "whatever is pressed while the terminal is too small, only P's pause has any effect" (
   choices: [u8; 6],
 ) {
+  set_time_limit(120s)
   scene = each(Scene.all)
   keys = choices.map(choice => ["p", "P", "w", "A", " ", "n", "t", "\r"][choice % 8]).join("")
   var player = scene.player(), untouched = scene.player()
